@@ -1,0 +1,65 @@
+// The patches that the shards throw on the wall, less whatever they block of each other's light.
+import ./mirror { Face, Setting, Shard }
+import ./polygon { Polygon }
+import ./space { Point, Vector }
+import ./sun { Minute }
+
+// A shard as it stands at one setting.
+pub data Mirror { face: Face, outline: Polygon }
+
+pub fn Mirror.new(shard: Shard, setting: Setting) -> Mirror {
+  Mirror { face: Face(shard.pivot, setting), outline: shard.outline }
+}
+
+// The corners of the glass, in the room.
+pub fn Mirror.corners(self) -> List<Vector> { @outline.corners.map(it => @face.place(it)) }
+
+// `whole` is what the shard would throw if it stood alone. `pieces` are the parts of that which
+// reach the wall, and they don't overlap.
+pub data Patch { whole: Polygon, pieces: List<Polygon>, is_blocked: Bool }
+
+pub fn Patch.covers(self, spot: Point) -> Bool { @pieces.any(piece => piece.contains(spot)) }
+
+// There's an entry for each shard, which is none if its light doesn't head for the wall.
+pub fn cast(shards: [Shard], settings: [Setting], minute: Minute) -> List<Patch?> {
+  require settings.size == shards.size
+
+  mirrors = List.filled_by(shards.size, i => Mirror(shards[i], settings[i]))
+  List.filled_by(mirrors.size, i => patch_of(mirrors, i, sun.ray(minute)))
+}
+
+fn patch_of(mirrors: [Mirror], index: Int, sunlight: Vector) -> Patch? {
+  (face, outline) = (mirrors[index].face, mirrors[index].outline)
+  beam = try face.beam(sunlight)
+  var lit: List<Polygon> = [outline], is_blocked = false
+  for i, other in mirrors {
+    if i == index { continue }
+
+    // Another shard can stop the light on its way in, or on its way out.
+    for direction in [sunlight, beam] {
+      shadow = shadow_on(face, other, direction)
+      if outline.overlap(shadow) is none { continue }
+      lit = lit.flat_map(piece => piece.without(shadow))
+      is_blocked = true
+    }
+  }
+
+  pieces = lit.map(piece => throw(face, piece, beam))
+  Patch { whole: throw(face, outline, beam), pieces, is_blocked }
+}
+
+// The part of a mirror's plane that `other` hides, when it's seen along `direction`.
+fn shadow_on(face: Face, other: Mirror, direction: Vector) -> Polygon {
+  in_front = polygon.clip(other.corners(), it => face.height_of(it), (a, b, t) => a.mix(b, t))
+  Polygon(in_front.map(corner => face.trace(corner, direction)))
+}
+
+// Carries a shape on the glass along the beam to the wall.
+pub fn throw(face: Face, shape: Polygon, beam: Vector) -> Polygon {
+  Polygon(shape.corners.map(corner => mirror.land(face.place(corner), beam)))
+}
+
+// Every piece of light that reaches the wall.
+pub fn pieces_of(patches: [Patch?]) -> List<Polygon> {
+  patches.flat_map(patch => patch?.pieces else [])
+}

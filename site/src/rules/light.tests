@@ -1,0 +1,60 @@
+import random
+import ./polygon { rectangle }
+import ./space { point, vector }
+import ./tracer
+
+fn square_at(x: F64, y: F64, z: F64) -> Shard {
+  Shard { pivot: vector(x, y, z), outline: rectangle(-5.0, -5.0, 5.0, 5.0) }
+}
+
+fn lit_area(patch: Patch?) -> F64 { pieces_of([patch]).map(it => it.area()).sum() }
+
+// A level square of 100 throws a patch that's taller by the tangent of the sun's height.
+const area_at_noon = 142.8148
+
+test "a level square throws a stretched patch at noon, and a skewed one later" {
+  shards = [square_at(0.0, -60.0, 80.0)]
+  expect lit_area(cast(shards, [Setting {}], sun.noon)[0]).is_near(area_at_noon, 1e-3)
+  later = cast(shards, [Setting {}], 14 * 60)[0] else panic("no patch")
+  expect later.whole.edges().all(edge => (edge.to.x - edge.from.x).abs() > 5.0)
+}
+
+test "a shard in the way of half the sunlight, or half the beam, halves the patch" {
+  side = each(-1.0, 1.0)
+  step = space.heading(55.0) * 20.0
+  shards = [square_at(0.0, -60.0, 80.0), square_at(5.0, step.y - 60.0, 80.0 + side * step.x)]
+  [lower, upper] = cast(shards, [Setting {}, Setting {}], sun.noon) else panic("not two patches")
+  expect lower?.is_blocked == true and lit_area(lower).is_near(area_at_noon / 2.0, 1e-3)
+  expect upper?.is_blocked == false and lit_area(upper).is_near(area_at_noon, 1e-3)
+}
+
+test "each patch is lit just where single rays say, on a crowded sill" (seed: u32, minute: Minute) {
+  var rng = random.new(seed)
+  outline = Polygon([point(-9.0, -4.0), point(8.0, -6.0), point(5.0, 7.0), point(-2.0, 5.0)])
+  shards = List.filled_by(4, _ => {
+    Shard { pivot: vector(rng.float(), rng.float() - 3.0, rng.float() + 4.0) * 20.0, outline }
+  })
+
+  settings = shards.map(shard => {
+    target = point(rng.float() - 0.5, rng.float() - 0.5) * 80.0
+    mirror.aim(shard.pivot, sun.ray(minute), target, rng.below(360))
+  })
+
+  for i, found in cast(shards, settings, minute) {
+    patch = found else panic("an aimed shard threw nothing")
+    for _ in 0..12 {
+      spot = patch.whole.center() + point(rng.float() - 0.5, rng.float() - 0.5) * 20.0
+      is_lit = tracer.is_lit_by(i, shards, settings, minute, spot)
+      expect patch.covers(spot) == is_lit
+      expect patch.is_blocked or patch.whole.contains(spot) == is_lit
+    }
+  }
+}
+
+test "any settings can be cast at any hour" (first: Setting, second: Setting, minute: Minute) {
+  shards = [square_at(0.0, -60.0, 80.0), square_at(4.0, -55.0, 66.0)]
+  for found in cast(shards, [first, second], minute) {
+    patch = found else continue
+    expect lit_area(found) <= patch.whole.area() * 1.0001
+  }
+}

@@ -59,7 +59,5 @@ pub fn throw(face: Face, shape: Polygon, beam: Vector) -> Polygon {
   Polygon(shape.corners.map(corner => mirror.land(face.place(corner), beam)))
 }
 
-// Every piece of light that reaches the wall.
-pub fn pieces_of(patches: [Patch?]) -> List<Polygon> {
-  patches.flat_map(patch => patch?.pieces else [])
-}
+// The patches of those shards that throw one.
+pub fn thrown(patches: [Patch?]) -> List<Patch> { patches.filter_map(patch => patch) }

@@ -7,7 +7,7 @@ fn square_at(x: F64, y: F64, z: F64) -> Shard {
   Shard { pivot: vector(x, y, z), outline: rectangle(-5.0, -5.0, 5.0, 5.0) }
 }
 
-fn lit_area(patch: Patch?) -> F64 { pieces_of([patch]).map(it => it.area()).sum() }
+fn lit_area(patch: Patch?) -> F64 { (patch?.pieces else []).map(it => it.area()).sum() }
 
 // A level square of 100 throws a patch that's taller by the tangent of the sun's height.
 const area_at_noon = 142.8148

@@ -1,0 +1,53 @@
+import random
+import ./polygon { rectangle }
+
+fn patch(left: F64, bottom: F64, right: F64, top: F64) -> Patch {
+  whole = rectangle(left, bottom, right, top)
+  Patch { whole, pieces: [whole], is_blocked: false }
+}
+
+fn score(lit: [Patch], target: [Patch]) -> Int { match_percent(measure(lit), measure(target)) }
+
+test "the spots fill the frame" {
+  expect spot(0) == point(-29.75, -23.75) and spot(spot_count - 1) == point(29.75, 23.75)
+  expect measure([patch(-30.0, -24.0, 30.0, 24.0)]).all(level => level == 1)
+}
+
+test "brightness is 2 where two patches overlap" {
+  levels = measure([patch(0.0, 0.0, 10.0, 10.0), patch(6.0, 5.0, 16.0, 15.0)])
+  expect levels.count(it => it == 2) == 20 * 4 and levels.count(it => it == 1) == 160 * 4
+}
+
+test "missing light, spilled light and too much light all lower the match" {
+  square = patch(0.0, 0.0, 10.0, 10.0)
+  expect score([square], [square]) == 100 and score([], [square]) == 0
+  expect score([patch(0.0, 0.0, 10.0, 7.0)], [square]) == 70
+  expect score([patch(5.0, 0.0, 15.0, 10.0)], [square]) == 33
+  expect score([square, square], [square]) == 50 and score([square], [square, square]) == 50
+}
+
+test "light outside the frame doesn't count" {
+  square = patch(0.0, 0.0, 10.0, 10.0)
+  expect score([square, patch(30.0, 0.0, 40.0, 10.0)], [square]) == 100
+}
+
+test "a spot is in as many layers as there are patches on it" (seed: u32) {
+  var rng = random.new(seed)
+  patches = List.filled_by(5, _ => {
+    (x, y) = (rng.float() * 10.0, rng.float() * 10.0)
+    patch(x, y, x + 8.0, y + 8.0)
+  })
+
+  stack = layers(patches)
+  for _ in 0..20 {
+    here = point(rng.float(), rng.float()) * 18.0
+    level = patches.count(it => it.covers(here))
+    expect stack.size >= level
+    for depth, layer in stack { expect layer.any(it => it.contains(here)) == (depth < level) }
+  }
+}
+
+test "a contour hides where two patches meet, and shows where they overlap" {
+  expect contour([patch(0.0, 0.0, 4.0, 4.0), patch(4.0, 0.0, 8.0, 4.0)], 1.0).size == 24
+  expect contour([patch(0.0, 0.0, 4.0, 4.0), patch(1.0, 1.0, 2.0, 2.0)], 1.0).size == 20
+}

@@ -19,8 +19,11 @@ pub fn frame() -> Polygon {
   polygon.rectangle(-right, -top, right, top)
 }
 
+// Each spot is a hair off the middle of its cell. Otherwise the edges of a drawing, whose corners
+// are round numbers, would run right through some, and rounding would decide whether those are lit.
 pub fn spot(index: Int) -> Point {
-  point(F64(index % columns - columns / 2) + 0.5, F64(index / columns - rows / 2) + 0.5) / 2.0
+  cell = point(F64(index % columns - columns / 2), F64(index / columns - rows / 2))
+  (cell + point(0.4871, 0.5237)) / 2.0
 }
 
 // The brightness of each spot in the frame.

@@ -9,7 +9,8 @@ fn patch(left: F64, bottom: F64, right: F64, top: F64) -> Patch {
 fn score(lit: [Patch], target: [Patch]) -> Int { match_percent(measure(lit), measure(target)) }
 
 test "the spots fill the frame" {
-  expect spot(0) == point(-29.75, -23.75) and spot(spot_count - 1) == point(29.75, 23.75)
+  expect spot(0) == point(-59.5129, -47.4763) / 2.0
+  expect spot(spot_count - 1) == point(59.4871, 47.5237) / 2.0
   expect measure([patch(-30.0, -24.0, 30.0, 24.0)]).all(level => level == 1)
 }
 

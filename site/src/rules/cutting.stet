@@ -1,0 +1,71 @@
+// Cuts glass to suit a drawing. Each shape is traced back along its beam onto a mirror, and that
+// becomes the shard's outline. From there on only the outline is used, and never the drawing.
+import random
+import ./light
+import ./mirror { Face, Setting, Shard, Spin }
+import ./polygon { Polygon }
+import ./puzzle { Puzzle, Request }
+import ./sill
+import ./space { Point, Vector, point, vector }
+import ./sun { Minute }
+
+// Each shape is a convex polygon on the wall, written as the `points` of one in SVG are.
+pub data Drawing { name: Text, minute: Minute, shapes: List<Text> }
+
+pub fn read_shape(points: Str) -> Polygon { Polygon(points.words().list().map(read_point)) }
+
+fn read_point(pair: Str) -> Point {
+  (x, some(y)) = pair.cut(',') else panic("a corner needs a comma")
+  point(x.to_float() else panic("x isn't a number"), y.to_float() else panic("y isn't a number"))
+}
+
+const max_tries = 2000
+
+// Deals the shapes to the stands at random until a seating works. The seed is fixed, so a level is
+// the same each time.
+pub fn puzzle_of(drawings: [Drawing]) -> Puzzle {
+  var parts = drawings.flat_map(it => it.shapes.map(shape => (read_shape(shape), it.minute)))
+  requests = drawings.map(it => Request { name: it.name, minute: it.minute })
+  var rng = random.new(parts.size)
+  for _ in 0..max_tries {
+    rng.shuffle(edit parts)
+    cuts = List.filled_by(parts.size, seat => {
+      cut(parts[seat].0, parts[seat].1, sill.pivot(seat, parts.size), rng.below(360))
+    })
+
+    shards = cuts.map(it => it.0)
+    if not has_room(shards) { continue }
+    puzzle = Puzzle(shards, cuts.map(it => it.1), requests) catch _ { continue }
+    if not has_stray_light(puzzle, drawings) { return puzzle }
+  }
+
+  panic("these drawings can't be seated on the sill")
+}
+
+// Whether the shards stay clear of each other, however they're turned.
+fn has_room(shards: [Shard]) -> Bool {
+  for i, shard in shards {
+    for other in shards[..i] {
+      if (shard.pivot - other.pivot).length() <= shard.radius() + other.radius() { return false }
+    }
+  }
+
+  true
+}
+
+// Whether a shard that was cut for one picture shines into the frame at the hour of another.
+fn has_stray_light(puzzle: Puzzle, drawings: [Drawing]) -> Bool {
+  for i, picture in puzzle.pictures {
+    if light.thrown(puzzle.parts_of(picture)).size > drawings[i].shapes.size { return true }
+  }
+
+  false
+}
+
+fn cut(shape: Polygon, minute: Minute, pivot: Vector, spin: Spin) -> (Shard, Setting) {
+  setting = mirror.aim(pivot, sun.ray(minute), shape.center(), spin)
+  face = Face(pivot, setting)
+  beam = face.beam(sun.ray(minute)) else panic("a shape is out of the sun's reach")
+  outline = Polygon(shape.corners.map(it => face.trace(vector(it.x, it.y, 0.0), beam)))
+  (Shard { pivot, outline }, setting)
+}

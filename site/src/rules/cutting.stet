@@ -7,10 +7,10 @@ import ./polygon { Polygon }
 import ./puzzle { Puzzle, Request }
 import ./sill
 import ./space { Point, Vector, point, vector }
-import ./sun { Minute }
+import ./sun { Time }
 
 // Each shape is a convex polygon on the wall, written as the `points` of one in SVG are.
-pub data Drawing { name: Text, minute: Minute, shapes: List<Text> }
+pub data Drawing { name: Text, time: Time, shapes: List<Text> }
 
 pub fn read_shape(points: Str) -> Polygon { Polygon(points.words().list().map(read_point)) }
 
@@ -24,8 +24,8 @@ const max_tries = 2000
 // Deals the shapes to the stands at random until a seating works. The seed is fixed, so a level is
 // the same each time.
 pub fn puzzle_of(drawings: [Drawing]) -> Puzzle {
-  var parts = drawings.flat_map(it => it.shapes.map(shape => (read_shape(shape), it.minute)))
-  requests = drawings.map(it => Request { name: it.name, minute: it.minute })
+  var parts = drawings.flat_map(it => it.shapes.map(shape => (read_shape(shape), it.time)))
+  requests = drawings.map(it => Request { name: it.name, time: it.time })
   var rng = random.new(parts.size)
   for _ in 0..max_tries {
     rng.shuffle(edit parts)
@@ -62,10 +62,10 @@ fn has_stray_light(puzzle: Puzzle, drawings: [Drawing]) -> Bool {
   false
 }
 
-fn cut(shape: Polygon, minute: Minute, pivot: Vector, spin: Spin) -> (Shard, Setting) {
-  setting = mirror.aim(pivot, sun.ray(minute), shape.center(), spin)
+fn cut(shape: Polygon, time: Time, pivot: Vector, spin: Spin) -> (Shard, Setting) {
+  setting = mirror.aim(pivot, sun.ray(time), shape.center(), spin)
   face = Face(pivot, setting)
-  beam = face.beam(sun.ray(minute)) else panic("a shape is out of the sun's reach")
+  beam = face.beam(sun.ray(time)) else panic("a shape is out of the sun's reach")
   outline = Polygon(shape.corners.map(it => face.trace(vector(it.x, it.y, 0.0), beam)))
   (Shard { pivot, outline }, setting)
 }

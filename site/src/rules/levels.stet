@@ -1,5 +1,6 @@
 // The levels, in the order that they're played. The frame runs from -30,-24 to 30,24.
 import ./cutting { Drawing }
+import ./sun
 
 // Progress is saved under a level's title.
 pub data Level { title: Text, note: Text, drawings: List<Drawing> }
@@ -8,7 +9,7 @@ pub const all: List<Level> = [
   Level {
     title: "Kite",
     note: "Drag the patch of sunlight onto the dotted shape. Then drag its ring to spin the shard until it fits.",
-    drawings: [Drawing { name: "Kite", minute: 11 * 60, shapes: ["-5,-18 11,3 6,17 -11,8"] }],
+    drawings: [Drawing { name: "Kite", time: sun.at(11, 0), shapes: ["-5,-18 11,3 6,17 -11,8"] }],
   },
   Level {
     title: "Sailboat",
@@ -16,7 +17,7 @@ pub const all: List<Level> = [
     drawings: [
       Drawing {
         name: "Sailboat",
-        minute: 10 * 60 + 30,
+        time: sun.at(10, 30),
         shapes: ["1,-7 1,21 17,-7", "-16,-9 17,-9 11,-17 -12,-17", "-1,-7 -1,15 -15,-7"],
       },
     ],
@@ -27,7 +28,7 @@ pub const all: List<Level> = [
     drawings: [
       Drawing {
         name: "Candle",
-        minute: 13 * 60,
+        time: sun.at(13, 0),
         shapes: [
           "0,0 5,3 6,9 -1,22 -6,10 -5,3",
           "-13,-17 13,-17 9,-21 -9,-21",
@@ -43,7 +44,7 @@ pub const all: List<Level> = [
     drawings: [
       Drawing {
         name: "Cottage",
-        minute: 12 * 60,
+        time: sun.at(12, 0),
         shapes: [
           "-10,-19 -3,-19 -3,-6 -10,-6",
           "-14,-19 14,-19 14,2 -14,2",
@@ -60,7 +61,7 @@ pub const all: List<Level> = [
     drawings: [
       Drawing {
         name: "Fish",
-        minute: 14 * 60,
+        time: sun.at(14, 0),
         shapes: [
           "-7,0 -24,12 -22,-11",
           "-9,19 3,17 9,10 -2,10",
@@ -77,7 +78,7 @@ pub const all: List<Level> = [
     drawings: [
       Drawing {
         name: "Fox",
-        minute: 11 * 60 + 30,
+        time: sun.at(11, 30),
         shapes: [
           "0,-20 19,0 6,-3",
           "0,-20 -19,0 -14,9 0,9",
@@ -95,7 +96,7 @@ pub const all: List<Level> = [
     drawings: [
       Drawing {
         name: "Cat",
-        minute: 13 * 60 + 30,
+        time: sun.at(13, 30),
         shapes: [
           "-10,16 -17,10 -14,4 -6,4 -3,10",
           "-6,4 7,-8 9,-21 -6,-21",
@@ -114,7 +115,7 @@ pub const all: List<Level> = [
     drawings: [
       Drawing {
         name: "Lotus",
-        minute: 10 * 60,
+        time: sun.at(10, 0),
         shapes: [
           "0,-13 6.5,-1.5 6,9.5 0,20 -6,9.5 -6.5,-1.5",
           "0,-13 -0.5,-0.5 -6,8 -16,13.5 -15.5,2.5 -10.5,-7",
@@ -132,12 +133,12 @@ pub const all: List<Level> = [
     drawings: [
       Drawing {
         name: "Seedling",
-        minute: 11 * 60,
+        time: sun.at(11, 0),
         shapes: ["-9,-6 9,-6 6,-20 -6,-20", "0,-6 -4,5 -16,9 -11,-2", "0,-6 2,8 15,17 12,2"],
       },
       Drawing {
         name: "Tulip",
-        minute: 13 * 60,
+        time: sun.at(13, 0),
         shapes: [
           "0,0 -8,4 -10,21 3,13 5,4",
           "-1.5,-22 1.5,-22 1.5,1 -1.5,1",
@@ -153,7 +154,7 @@ pub const all: List<Level> = [
     drawings: [
       Drawing {
         name: "Top hat",
-        minute: 10 * 60 + 30,
+        time: sun.at(10, 30),
         shapes: [
           "-10,14 10,14 8,-10 -8,-10",
           "-16,-10 16,-10 13,-15 -13,-15",
@@ -162,7 +163,7 @@ pub const all: List<Level> = [
       },
       Drawing {
         name: "Rabbit",
-        minute: 12 * 60 + 30,
+        time: sun.at(12, 30),
         shapes: [
           "-7,-1 6,-1 15,-9 14,-20 -8,-20",
           "-6,7 -13,7 -20,-1 -15,-5 -4,-2",
@@ -179,7 +180,7 @@ pub const all: List<Level> = [
     drawings: [
       Drawing {
         name: "Caterpillar",
-        minute: 11 * 60,
+        time: sun.at(11, 0),
         shapes: [
           "-27,-12 -22,-5 -12,-2 -8,-8 -13,-13",
           "-15,-8 -14,3 -6,9 1,6 0,-2 -8,-8",
@@ -189,7 +190,7 @@ pub const all: List<Level> = [
       },
       Drawing {
         name: "Butterfly",
-        minute: 13 * 60,
+        time: sun.at(13, 0),
         shapes: [
           "2,-2 -6,13 -20,17 -17,2",
           "-2,-2 6,13 20,17 17,2",

@@ -25,7 +25,7 @@ test "each target is its drawing, with no stray light from the other picture" {
 
 test "a second picture comes later than the first" {
   for level in all {
-    if level.drawings is [first, second] { expect first.minute < second.minute }
+    if level.drawings is [first, second] { expect first.time < second.time }
   }
 }
 
@@ -34,7 +34,7 @@ test "single rays give each target's brightness" {
   for picture in puzzle.pictures {
     for i in 0..brightness.spot_count by 23 {
       traced =
-        tracer.brightness_at(puzzle.shards, puzzle.solution, picture.minute, brightness.spot(i))
+        tracer.brightness_at(puzzle.shards, puzzle.solution, picture.time, brightness.spot(i))
       expect picture.target[i] == traced
     }
   }

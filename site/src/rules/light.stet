@@ -2,7 +2,7 @@
 import ./mirror { Face, Setting, Shard }
 import ./polygon { Polygon }
 import ./space { Point, Vector }
-import ./sun { Minute }
+import ./sun { Time }
 
 // A shard as it stands at one setting.
 pub data Mirror { face: Face, outline: Polygon }
@@ -21,11 +21,11 @@ pub data Patch { whole: Polygon, pieces: List<Polygon>, is_blocked: Bool }
 pub fn Patch.covers(self, spot: Point) -> Bool { @pieces.any(piece => piece.contains(spot)) }
 
 // There's an entry for each shard, which is none if its light doesn't head for the wall.
-pub fn cast(shards: [Shard], settings: [Setting], minute: Minute) -> List<Patch?> {
+pub fn cast(shards: [Shard], settings: [Setting], time: Time) -> List<Patch?> {
   require settings.size == shards.size
 
   mirrors = List.filled_by(shards.size, i => Mirror(shards[i], settings[i]))
-  List.filled_by(mirrors.size, i => patch_of(mirrors, i, sun.ray(minute)))
+  List.filled_by(mirrors.size, i => patch_of(mirrors, i, sun.ray(time)))
 }
 
 fn patch_of(mirrors: [Mirror], index: Int, sunlight: Vector) -> Patch? {

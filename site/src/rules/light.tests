@@ -15,7 +15,7 @@ const area_at_noon = 142.8148
 test "a level square throws a stretched patch at noon, and a skewed one later" {
   shards = [square_at(0.0, -60.0, 80.0)]
   expect lit_area(cast(shards, [Setting {}], sun.noon)[0]).is_near(area_at_noon, 1e-3)
-  later = cast(shards, [Setting {}], 14 * 60)[0] else panic("no patch")
+  later = cast(shards, [Setting {}], sun.at(14, 0))[0] else panic("no patch")
   expect later.whole.edges().all(edge => (edge.to.x - edge.from.x).abs() > 5.0)
 }
 
@@ -28,7 +28,7 @@ test "a shard in the way of half the sunlight, or half the beam, halves the patc
   expect upper?.is_blocked == false and lit_area(upper).is_near(area_at_noon, 1e-3)
 }
 
-test "each patch is lit just where single rays say, on a crowded sill" (seed: u32, minute: Minute) {
+test "each patch is lit just where single rays say, on a crowded sill" (seed: u32, time: Time) {
   var rng = random.new(seed)
   outline = Polygon([point(-9.0, -4.0), point(8.0, -6.0), point(5.0, 7.0), point(-2.0, 5.0)])
   shards = List.filled_by(4, _ => {
@@ -37,23 +37,23 @@ test "each patch is lit just where single rays say, on a crowded sill" (seed: u3
 
   settings = shards.map(shard => {
     target = point(rng.float() - 0.5, rng.float() - 0.5) * 80.0
-    mirror.aim(shard.pivot, sun.ray(minute), target, rng.below(360))
+    mirror.aim(shard.pivot, sun.ray(time), target, rng.below(360))
   })
 
-  for i, found in cast(shards, settings, minute) {
+  for i, found in cast(shards, settings, time) {
     patch = found else panic("an aimed shard threw nothing")
     for _ in 0..12 {
       spot = patch.whole.center() + point(rng.float() - 0.5, rng.float() - 0.5) * 20.0
-      is_lit = tracer.is_lit_by(i, shards, settings, minute, spot)
+      is_lit = tracer.is_lit_by(i, shards, settings, time, spot)
       expect patch.covers(spot) == is_lit
       expect patch.is_blocked or patch.whole.contains(spot) == is_lit
     }
   }
 }
 
-test "any settings can be cast at any hour" (first: Setting, second: Setting, minute: Minute) {
+test "any settings can be cast at any hour" (first: Setting, second: Setting, time: Time) {
   shards = [square_at(0.0, -60.0, 80.0), square_at(4.0, -55.0, 66.0)]
-  for found in cast(shards, [first, second], minute) {
+  for found in cast(shards, [first, second], time) {
     patch = found else continue
     expect lit_area(found) <= patch.whole.area() * 1.0001
   }

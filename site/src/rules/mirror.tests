@@ -1,4 +1,4 @@
-import ./sun { Minute }
+import ./sun { Time }
 
 const pivot = vector(20.0, -60.0, 80.0)
 
@@ -28,15 +28,15 @@ test "a mirror never bends, and spinning it doesn't change where it faces" (sett
   expect face.normal == Face(pivot, setting.nudged(spin: 77)).normal
 }
 
-test "aiming at a spot puts the light there" (minute: Minute, x: i8, y: i8) {
+test "aiming at a spot puts the light there" (time: Time, x: i8, y: i8) {
   spot = point(F64(x) / 3.0, F64(y) / 5.0)
-  setting = aim(pivot, sun.ray(minute), spot, 12)
-  beam = Face(pivot, setting).beam(sun.ray(minute)) else panic("no beam")
+  setting = aim(pivot, sun.ray(time), spot, 12)
+  beam = Face(pivot, setting).beam(sun.ray(time)) else panic("no beam")
   expect (land(pivot, beam) - spot).length() < 0.05 and setting.spin == 12
 }
 
 test "a stand leans far enough to throw the late sun back to the left" {
-  (sunlight, spot) = (sun.ray(15 * 60 + 34), point(-36.0, -9.2))
+  (sunlight, spot) = (sun.ray(sun.at(15, 34)), point(-36.0, -9.2))
   beam = Face(pivot, aim(pivot, sunlight, spot, 0)).beam(sunlight) else panic("no beam")
   expect (land(pivot, beam) - spot).length() < 0.05
 }

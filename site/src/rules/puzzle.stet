@@ -3,12 +3,12 @@
 import ./brightness
 import ./light { Patch }
 import ./mirror { Setting, Shard }
-import ./sun { Minute }
+import ./sun { Time }
 
 // A picture that's asked for at one time of day.
-pub data Request { name: Text, minute: Minute }
+pub data Request { name: Text, time: Time }
 
-pub data Picture { name: Text, minute: Minute, target: List<Size> }
+pub data Picture { name: Text, time: Time, target: List<Size> }
 
 // Why some settings can't be made into a puzzle.
 pub type Flaw = blocked | dark
@@ -22,12 +22,12 @@ pub type Puzzle {
   claim @solution.size == @shards.size
   // Each target is what the solution throws at that hour, and it isn't blank.
   claim every picture in @pictures {
-    picture.target == wall_at(@shards, @solution, picture.minute)
+    picture.target == wall_at(@shards, @solution, picture.time)
       and picture.target.any(level => level > 0)
   }
   // In the solution, no shard blocks another.
   claim every picture in @pictures {
-    every patch in light.thrown(light.cast(@shards, @solution, picture.minute)) {
+    every patch in light.thrown(light.cast(@shards, @solution, picture.time)) {
       not patch.is_blocked
     }
   }
@@ -37,22 +37,22 @@ pub fn Puzzle.new(shards: [Shard], solution: [Setting], requests: [Request]) -> 
 
   var pictures = List<Picture>()
   for request in requests {
-    patches = light.thrown(light.cast(shards, solution, request.minute))
+    patches = light.thrown(light.cast(shards, solution, request.time))
     if patches.any(patch => patch.is_blocked) { fail Flaw.blocked }
-    target = wall_at(shards, solution, request.minute)
+    target = wall_at(shards, solution, request.time)
     if not target.any(level => level > 0) { fail Flaw.dark }
-    pictures.push(Picture { name: request.name, minute: request.minute, target })
+    pictures.push(Picture { name: request.name, time: request.time, target })
   }
 
   Puzzle { shards, solution, pictures }
 }
 
 // The brightness of each spot in the frame.
-pub fn wall_at(shards: [Shard], settings: [Setting], minute: Minute) -> List<Size> {
+pub fn wall_at(shards: [Shard], settings: [Setting], time: Time) -> List<Size> {
   require settings.size == shards.size
   claim result.size == brightness.spot_count
 
-  brightness.measure(light.thrown(light.cast(shards, settings, minute)))
+  brightness.measure(light.thrown(light.cast(shards, settings, time)))
 }
 
 // How well the settings match each picture at its hour, in percent.
@@ -61,7 +61,7 @@ pub fn Puzzle.matches(self, settings: [Setting]) -> List<Int> {
   claim result.size == @pictures.size
 
   @pictures.map(picture => {
-    brightness.match_percent(wall_at(@shards, settings, picture.minute), picture.target)
+    brightness.match_percent(wall_at(@shards, settings, picture.time), picture.target)
   })
 }
 
@@ -72,7 +72,7 @@ pub proof fn every_puzzle_can_be_solved(puzzle: Puzzle) {
 // The patch that each shard adds to a picture, in the solution. It's none for a shard whose light
 // is outside the frame at that hour.
 pub fn Puzzle.parts_of(self, picture: Picture) -> List<Patch?> {
-  light.cast(@shards, @solution, picture.minute).map(patch => {
+  light.cast(@shards, @solution, picture.time).map(patch => {
     if patch?.whole.overlap(brightness.frame()) is none { none } else { patch }
   })
 }

@@ -1,7 +1,7 @@
 import ./polygon { rectangle }
 import ./space { point, vector }
 
-const at_noon = [Request { name: "Square", minute: sun.noon }]
+const at_noon = [Request { name: "Square", time: sun.noon }]
 
 fn square_at(x: F64, y: F64, z: F64) -> Shard {
   Shard { pivot: vector(x, y, z), outline: rectangle(-5.0, -5.0, 5.0, 5.0) }

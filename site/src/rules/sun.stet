@@ -5,17 +5,19 @@ import ./space { Vector, heading, vector }
 const latitude = 45.0
 const declination = 10.0
 
-pub const morning = 8 * 60
-pub const noon = 12 * 60
-pub const evening = 16 * 60
+pub fn at(hour: Int, minute: Int) -> Int { (hour * 60 + minute) * 60 }
 
-// A time of day, in minutes since midnight, while the sun is on the sill.
-pub type Minute = Int where morning <= it <= evening
+pub const morning = at(8, 0)
+pub const noon = at(12, 0)
+pub const evening = at(16, 0)
+
+// A time of day, in seconds since midnight, while the sun is on the sill.
+pub type Time = Int where morning <= it <= evening
 
 // The direction in which sunlight travels.
-pub fn ray(minute: Minute) -> Vector {
-  // The earth turns by a degree every four minutes.
-  hour = heading(F64(minute - noon) / 4.0)
+pub fn ray(time: Time) -> Vector {
+  // The earth turns by a degree every 240 seconds.
+  hour = heading(F64(time - noon) / 240.0)
   (place, season) = (heading(latitude), heading(declination))
   west = season.x * hour.y
   up = place.y * season.y + place.x * season.x * hour.x
@@ -23,4 +25,4 @@ pub fn ray(minute: Minute) -> Vector {
   vector(west, -up, -south)
 }
 
-pub fn clock_text(minute: Minute) -> Text { "{minute / 60}:{(minute % 60).zero_pad(2)}" }
+pub fn clock_text(time: Time) -> Text { "{time / 3600}:{(time / 60 % 60).zero_pad(2)}" }

@@ -4,11 +4,11 @@ test "at noon the sun is due south, 55 degrees up" {
 }
 
 test "all day, sunlight comes down through the window and swings to the right" {
-  for minute in morning..evening {
-    light = ray(minute)
+  for time in morning..evening {
+    light = ray(time)
     expect light.length().is_near(1.0, 1e-14) and light.y < 0.0 and light.z < 0.0
-    expect ray(minute + 1).x > light.x
+    expect ray(time + 1).x > light.x
   }
 }
 
-expect clock_text(9 * 60 + 5) == "9:05" and clock_text(evening) == "16:00"
+expect clock_text(at(9, 5)) == "9:05" and clock_text(evening) == "16:00"

@@ -2,7 +2,7 @@
 // wall to the sun, and shares no optics or clipping with the page.
 import ./mirror { Setting, Shard }
 import ./space { Point, Vector, point, vector }
-import ./sun { Minute }
+import ./sun { Time }
 
 fn rotate(v: Vector, axis: Vector, degrees: F64) -> Vector {
   (cos, sin) = (degrees.to_radians().cos(), degrees.to_radians().sin())
@@ -35,10 +35,10 @@ pub fn is_lit_by(
   index: Int,
   shards: [Shard],
   settings: [Setting],
-  minute: Minute,
+  time: Time,
   spot: Point,
 ) -> Bool {
-  to_sun = -sun.ray(minute)
+  to_sun = -sun.ray(time)
   normal = turn(vector(0.0, 1.0, 0.0), settings[index])
   if to_sun.dot(normal) <= 0.0 { return false }
 
@@ -53,6 +53,6 @@ pub fn is_lit_by(
   true
 }
 
-pub fn brightness_at(shards: [Shard], settings: [Setting], minute: Minute, spot: Point) -> Int {
-  List.filled_by(shards.size, i => i).count(i => is_lit_by(i, shards, settings, minute, spot))
+pub fn brightness_at(shards: [Shard], settings: [Setting], time: Time, spot: Point) -> Int {
+  List.filled_by(shards.size, i => i).count(i => is_lit_by(i, shards, settings, time, spot))
 }

@@ -1,0 +1,94 @@
+// A puzzle that's being played: how each mirror is set, and the moves that change that.
+import ./brightness { pass_mark }
+import ./light { Patch }
+import ./mirror { Setting }
+import ./puzzle { Puzzle }
+import ./space { Point, point }
+import ./sun { Time }
+
+// A shard settles into its place once each corner of its patch is this many centimeters from it.
+pub const settling_gap = 2.6
+
+pub type Game { pub readonly puzzle: Puzzle, pub readonly settings: List<Setting> }
+  claim @settings.size == @puzzle.shards.size
+
+pub fn Game.new(take puzzle: Puzzle) -> Game {
+  settings = List.filled_by(puzzle.shards.size, i => scattered(puzzle, i))
+  Game { puzzle, settings }
+}
+
+// The patches start on either side of the frame, each spun well away from where it fits.
+fn scattered(puzzle: Puzzle, index: Int) -> Setting {
+  on_left = (puzzle.shards.size + 1) / 2
+  (side, row) = if index < on_left { (-1.0, index) } else { (1.0, puzzle.shards.size - 1 - index) }
+  spot = point(side * 39.0, 3.0 + (F64(on_left - 1) / 2.0 - F64(row)) * 40.0 / F64(on_left))
+  spin = puzzle.solution[index].nudged(spin: 50 + index * 97 % 260).spin
+  mirror.aim(puzzle.shards[index].pivot, sun.ray(opening_time(puzzle)), spot, spin)
+}
+
+pub fn opening_time(puzzle: Puzzle) -> Time { puzzle.pictures.first()?.time else sun.noon }
+
+pub fn Game.set(edit self, index: Int, setting: Setting) {
+  require 0 <= index < @settings.size
+  claim @settings[index] == setting and identical(@puzzle, old @puzzle)
+  claim every i, before in old @settings { i == index or @settings[i] == before }
+
+  @settings[index] = setting
+}
+
+// Settings that were saved for another number of shards are ignored.
+pub fn Game.restore(edit self, settings: [Setting]) {
+  if settings.size == @settings.size { @settings = settings }
+}
+
+// Tilts a shard so that the light from its pivot falls on `spot` at that time.
+pub fn Game.aim(edit self, index: Int, spot: Point, time: Time) {
+  @set(index, mirror.aim(@puzzle.shards[index].pivot, sun.ray(time), spot, @settings[index].spin))
+}
+
+pub fn Game.patches(self, time: Time) -> List<Patch?> {
+  light.cast(@puzzle.shards, @settings, time)
+}
+
+pub fn Game.matches(self) -> List<Int> { @puzzle.matches(@settings) }
+
+pub fn is_won(matches: [Int]) -> Bool {
+  claim result == (matches.size > 0 and every percent in matches { percent >= 95 })
+
+  not matches.is_empty() and matches.all(percent => percent >= pass_mark)
+}
+
+// Where a shard's patch belongs, and when.
+pub data Home { time: Time, patch: Patch }
+
+pub fn Game.home_of(self, index: Int) -> Home? {
+  for picture in @puzzle.pictures {
+    if @puzzle.parts_of(picture)[index] is some(patch) { return Home { time: picture.time, patch } }
+  }
+
+  none
+}
+
+pub fn Game.is_home(self, index: Int) -> Bool {
+  not @puzzle.pictures.is_empty() and @settings[index] == @puzzle.solution[index]
+}
+
+// How far a shard's patch is from where it belongs, at the hour when it's needed.
+pub fn Game.gap_of(self, index: Int) -> F64 {
+  home = @home_of(index) else return F64.infinity()
+  patch = @patches(home.time)[index] else return F64.infinity()
+  patch.whole.gap_to(home.patch.whole)
+}
+
+// Lets a shard that's all but right slip into its place, as a jigsaw piece does. Returns whether it
+// did.
+pub fn Game.settle(edit self, index: Int) -> Bool {
+  require 0 <= index < @settings.size
+  claim result == (old @gap_of(index) <= settling_gap)
+  claim @settings[index] == if result { @puzzle.solution[index] } else { old @settings[index] }
+  claim every i, before in old @settings { i == index or @settings[i] == before }
+
+  if not (@gap_of(index) <= settling_gap) { return false }
+  @settings[index] = @puzzle.solution[index]
+  true
+}

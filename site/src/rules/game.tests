@@ -1,0 +1,54 @@
+import ./cutting
+import ./levels
+
+fn level(number: Int) -> Game { Game(cutting.puzzle_of(levels.all[number].drawings)) }
+
+test "every level starts far from solved, with each patch whole and beside the frame" {
+  game = level(each(0..levels.all.size))
+  expect game.matches().all(percent => percent < 15)
+  for i, found in game.patches(opening_time(game.puzzle)) {
+    patch = found else panic("a shard starts with no patch")
+    expect not patch.is_blocked and not game.is_home(i)
+    expect patch.whole.center().x.abs().is_near(39.0, 0.1)
+      and (patch.whole.center().y - 3.0).abs() < 16.0
+  }
+}
+
+test "every level is won by aiming and spinning each shard roughly, and not before the last" {
+  var game = level(each(0..levels.all.size))
+  for i in 0..game.settings.size {
+    expect not is_won(game.matches())
+    home = game.home_of(i) else panic("a shard is in no picture")
+    game.set(i, game.puzzle.solution[i].nudged(spin: 3))
+    game.aim(i, home.patch.whole.center() + point(0.5, -0.5), home.time)
+    expect not game.is_home(i) and game.settle(i) and game.is_home(i)
+  }
+
+  expect is_won(game.matches()) and game.matches().all(percent => percent == 100)
+}
+
+test "a patch doesn't settle from 3 centimeters away, or when it's turned the wrong way" {
+  var game = level(0)
+  home = game.home_of(0) else panic("the kite has no home")
+  game.set(0, game.puzzle.solution[0].nudged(spin: 180))
+  expect not game.settle(0)
+  game.set(0, game.puzzle.solution[0])
+  game.aim(0, home.patch.whole.center() + point(3.0, 0.0), home.time)
+  expect not game.settle(0)
+}
+
+test "half an hour scatters a picture, and doesn't just slide it along" {
+  var game = level(each(1..levels.all.size))
+  game.restore(game.puzzle.solution)
+  time = opening_time(game.puzzle)
+  (before, after) = (light.thrown(game.patches(time)), light.thrown(game.patches(time + 1800)))
+  drifts = List.filled_by(before.size, i => after[i].whole.center() - before[i].whole.center())
+  expect drifts.all(drift => drift.length() > 5.0)
+  expect drifts.any(drift => (drift - drifts[0]).length() > 5.0)
+}
+
+test "settings for another number of shards aren't restored" {
+  var game = level(1)
+  game.restore([Setting {}])
+  expect game.settings == level(1).settings
+}

@@ -11,6 +11,9 @@ var lens = Camera(900.0, 700.0)
 live guide = Guide(light.thrown(play.game.puzzle.parts_of(play.game.puzzle.pictures[0])))
 
 live room = Scene {
+  time: play.game.puzzle.pictures[0].time,
+  mirrors: play.game.mirrors(),
+  selected: 0,
   patches: play.patches,
   guide: @guide,
   guide_strength: 1.0,

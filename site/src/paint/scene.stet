@@ -1,12 +1,23 @@
 // Paints the whole room, from the back to the front.
 import browser
-import ./pen { Pen, on_wall }
+import ./desk
+import ./strokes { Pen, on_wall }
 import ./wall { Guide }
+import ./windowsill
 import ../camera { Camera }
-import ../rules/light { Patch }
+import ../rules/light { Mirror, Patch }
+import ../rules/sun { Time }
 
 // All that a painting of the room depends on. The strength and the warmth run from 0 to 1.
-pub data Scene { patches: List<Patch?>, guide: Guide, guide_strength: F64, warmth: F64 }
+pub data Scene {
+  time: Time,
+  mirrors: List<Mirror>,
+  patches: List<Patch?>,
+  selected: Int,
+  guide: Guide,
+  guide_strength: F64,
+  warmth: F64,
+}
 
 pub fn paint(canvas: HTMLCanvasElement, camera: Camera, scene: Scene) {
   pen = canvas.get_context("2d") else return
@@ -14,9 +25,36 @@ pub fn paint(canvas: HTMLCanvasElement, camera: Camera, scene: Scene) {
   on_wall(pen, camera, () => {
     wall.draw_wall(pen, scene.warmth)
     wall.draw_target(pen, scene.guide, scene.guide_strength)
+    desk.draw_desk(pen, scene.warmth)
+  })
+
+  windowsill.draw_sill(pen, camera)
+  windowsill.draw_shadows(pen, camera, scene.mirrors, sun.ray(scene.time))
+  draw_beams(pen, camera, scene)
+  on_wall(pen, camera, () => {
     wall.draw_light(pen, light.thrown(scene.patches))
     wall.draw_dots(pen, scene.guide, scene.guide_strength)
+    desk.draw_things(pen, scene.warmth, scene.time)
   })
+
+  draw_shards(pen, camera, scene)
+}
+
+fn draw_beams(pen: Pen, camera: Camera, scene: Scene) {
+  for i, found in scene.patches {
+    patch = found else continue
+    strength = if i == scene.selected { 1.0 } else { 0.5 }
+    windowsill.draw_beam(pen, camera, scene.mirrors[i], patch, strength)
+  }
+}
+
+fn draw_shards(pen: Pen, camera: Camera, scene: Scene) {
+  for i in List
+      .filled_by(scene.mirrors.size, i => i)
+      .sorted_by(i => scene.mirrors[i].face.pivot.z) {
+    windowsill.draw_stand(pen, camera, scene.mirrors[i])
+    windowsill.draw_glass(pen, camera, scene.mirrors[i], i == scene.selected)
+  }
 }
 
 // Gives the canvas as many pixels as the screen has there, and has the pen work in CSS pixels.

@@ -1,6 +1,6 @@
 // The wall, the empty frame that hangs on it, the target and the light.
 import browser
-import ./pen { Color, Pen, block, discs, fill, line, outline, rgb, stroke }
+import ./strokes { Color, Pen, block, discs, fill, line, outline, rgb, stroke }
 import ../camera { desk_level }
 import ../rules/brightness
 import ../rules/light { Patch }
@@ -16,7 +16,7 @@ const unlit = rgb(24.0, 26.0, 40.0)
 // takes it the same share of the remaining way to white.
 pub fn light_color(level: Int) -> Color {
   white = rgb(255.0, 255.0, 255.0)
-  kept = rgb(0.2.powi(level), 0.5.powi(level), 0.78.powi(level))
+  kept = rgb(0.08.powi(level), 0.38.powi(level), 0.74.powi(level))
   white - rgb(
     (255.0 - unlit.red) * kept.red,
     (255.0 - unlit.green) * kept.green,

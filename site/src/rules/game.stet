@@ -1,6 +1,6 @@
 // A puzzle that's being played: how each mirror is set, and the moves that change that.
 import ./brightness { pass_mark }
-import ./light { Patch }
+import ./light { Mirror, Patch }
 import ./mirror { Setting }
 import ./puzzle { Puzzle }
 import ./space { Point, point }
@@ -48,6 +48,10 @@ pub fn Game.aim(edit self, index: Int, spot: Point, time: Time) {
 
 pub fn Game.patches(self, time: Time) -> List<Patch?> {
   light.cast(@puzzle.shards, @settings, time)
+}
+
+pub fn Game.mirrors(self) -> List<Mirror> {
+  List.filled_by(@settings.size, i => Mirror(@puzzle.shards[i], @settings[i]))
 }
 
 pub fn Game.matches(self) -> List<Int> { @puzzle.matches(@settings) }

@@ -107,3 +107,21 @@ fn furthest(corners: [Point], others: [Point]) -> F64 {
 pub fn rectangle(left: F64, bottom: F64, right: F64, top: F64) -> Polygon {
   Polygon([point(left, bottom), point(right, bottom), point(right, top), point(left, top)])
 }
+
+// The smallest convex polygon that holds all of the points.
+pub fn hull(points: [Point]) -> Polygon {
+  sorted = points.sorted_by(it => (it.x, it.y))
+  Polygon { corners: half_hull(sorted) + half_hull(sorted.reversed()) }
+}
+
+// The chain of left turns from the first point up to the last, which it leaves out.
+fn half_hull(points: [Point]) -> List<Point> {
+  var chain = List<Point>()
+  for next in points {
+    while chain is [.., from, to] and Edge { from, to }.side_of(next) <= 0.0 { _ = chain.pop() }
+    chain.push(next)
+  }
+
+  _ = chain.pop()
+  chain
+}

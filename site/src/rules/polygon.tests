@@ -44,3 +44,8 @@ test "the gap between two shapes is that of their worst corner" {
   expect square.gap_to(rectangle(0.0, 0.0, 13.0, 14.0)) == 5.0
   expect square.gap_to(half) == 10.0 and half.gap_to(square) == 10.0
 }
+
+test "a hull leaves out the points that are inside it" {
+  square = rectangle(0.0, 0.0, 4.0, 4.0)
+  expect hull([point(1.0, 2.0), point(2.0, 0.0)] + square.corners.reversed()) == square
+}

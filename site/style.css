@@ -12,3 +12,5 @@
 .desk { display: grid; grid-template-columns: minmax(0, 1fr) 21rem; height: 100dvh; }
 .stage { position: relative; min-height: 0; }
 canvas { position: absolute; inset: 0; width: 100%; height: 100%; touch-action: none; }
+canvas.can-grab { cursor: grab; }
+canvas.grabbing { cursor: grabbing; }

@@ -1,23 +1,57 @@
-// The canvas that shows the room.
+// The canvas that shows the room, and takes the pointer.
 import browser
 import ./camera { Camera }
+import ./grip { Sight }
 import ./paint/scene { Scene }
 import ./paint/wall { Guide }
 import ./play
 import ./rules/light
+import ./rules/space { Point, point }
+
+// A press that moves less than this many pixels only selects a shard.
+const least_drag = 3.0
+
+data Press { pointer: Int, start: Point, has_moved: Bool = false }
 
 var lens = Camera(900.0, 700.0)
+var press: Press? = none
+var is_over_handle = false
 
+live time = play.game.puzzle.pictures[0].time
 live guide = Guide(light.thrown(play.game.puzzle.parts_of(play.game.puzzle.pictures[0])))
 
 live room = Scene {
-  time: play.game.puzzle.pictures[0].time,
+  time: @time,
   mirrors: play.game.mirrors(),
-  selected: 0,
-  patches: play.patches,
+  patches: play.game.patches(@time),
+  selected: play.selected,
   guide: @guide,
   guide_strength: 1.0,
   warmth: F64(play.matches[0]) / 100.0,
+}
+
+fn sight() -> Sight { Sight { game: play.game, time: @time, camera: @lens } }
+
+fn grip_under(event: PointerEvent) -> grip.Grip? {
+  sight().grip_at(point(event.x, event.y), play.selected, if event.touch { 24.0 } else { 16.0 })
+}
+
+// A second finger is ignored while the first holds something.
+fn pick_up(event: PointerEvent) {
+  if event.button != 0 or play.held is not none { return }
+  play.grab(grip_under(event) else return)
+  @press = Press { pointer: event.id, start: point(event.x, event.y) }
+}
+
+fn is_holding(event: PointerEvent) -> Bool { play.held is not none and @press?.pointer == event.id }
+
+fn drag(event: PointerEvent) {
+  if play.held is none { @is_over_handle = grip_under(event) is not none }
+  if is_holding(event) and edit @press is some(press) and play.held is some(held) {
+    pixel = point(event.x, event.y)
+    if (pixel - press.start).length() >= least_drag { press.has_moved = true }
+    if press.has_moved { play.adjust(sight().dragged(held, pixel)) }
+  }
 }
 
 fn follow_size(canvas: HTMLCanvasElement) {
@@ -38,7 +72,13 @@ pub view Stage() {
   <canvas
     id="room"
     role="img"
-    aria-label="A dim room, with an empty frame on the wall and mirror shards on the windowsill"
+    aria-label="A dim room, with a frame on the wall and mirror shards on the windowsill"
+    class.can-grab={@is_over_handle}
+    class.grabbing={play.held is not none}
     on.mount={follow_size(element)}
+    on.pointerdown={pick_up(event)}
+    on.pointermove={drag(event)}
+    on.pointerup={if is_holding(event) { play.finish_move() }}
+    on.pointercancel={if is_holding(event) { play.cancel_move() }}
   ></canvas>
 }

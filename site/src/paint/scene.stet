@@ -1,10 +1,12 @@
 // Paints the whole room, from the back to the front.
 import browser
 import ./desk
+import ./marks
 import ./strokes { Pen, on_wall }
 import ./wall { Guide }
 import ./windowsill
 import ../camera { Camera }
+import ../grip
 import ../rules/light { Mirror, Patch }
 import ../rules/sun { Time }
 
@@ -38,6 +40,13 @@ pub fn paint(canvas: HTMLCanvasElement, camera: Camera, scene: Scene) {
   })
 
   draw_shards(pen, camera, scene)
+  draw_marks(pen, camera, scene)
+}
+
+fn draw_marks(pen: Pen, camera: Camera, scene: Scene) {
+  patch = scene.patches[scene.selected] else return
+  ring = grip.ring_of(scene.mirrors[scene.selected], scene.time) else return
+  marks.draw_selection(pen, camera, patch.whole, ring)
 }
 
 fn draw_beams(pen: Pen, camera: Camera, scene: Scene) {

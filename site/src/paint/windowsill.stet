@@ -3,15 +3,11 @@ import browser
 import math
 import ./strokes { Pen, block, discs, fill, line, outline, rgb, stroke }
 import ../camera { Camera }
+import ../grip { glass_of }
 import ../rules/light { Mirror, Patch }
 import ../rules/polygon { Polygon }
 import ../rules/sill
 import ../rules/space { Point, Vector, point, vector }
-
-// Where a mirror's glass is on the canvas.
-pub fn glass_of(camera: Camera, mirror: Mirror) -> Polygon {
-  Polygon(mirror.corners().map(corner => camera.from_sill(corner)))
-}
 
 pub fn draw_sill(pen: Pen, camera: Camera) {
   top = camera.from_sill(vector(0.0, sill.top, sill.inner_edge)).y

@@ -1,0 +1,56 @@
+import ./rules/cutting
+import ./rules/levels
+
+const lens = Camera(1000.0, 800.0)
+
+fn solved_candle() -> Game {
+  var candle = Game(cutting.puzzle_of(levels.all[2].drawings))
+  candle.restore(copy candle.puzzle.solution)
+  candle
+}
+
+fn sight_of(game: Game, time: Time = sun.at(13, 0)) -> Sight { Sight { game, time, camera: lens } }
+
+fn grip_at(game: Game, pixel: Point, time: Time = sun.at(13, 0)) -> Grip {
+  sight_of(game, time: time).grip_at(pixel, 0, 2.0) else panic("nothing was gripped")
+}
+
+test "a small patch can be picked out of the large one that it lies on" {
+  candle = solved_candle()
+  inner = grip_at(candle, lens.from_wall(point(0.0, 7.0))).shard
+  outer = grip_at(candle, lens.from_wall(point(-1.0, 19.0))).shard
+  expect (candle.home_of(inner)?.patch.whole.area() else 0.0).is_near(49.0, 1e-6)
+  expect inner != outer
+  expect sight_of(candle).grip_at(lens.from_wall(point(-45.0, 28.0)), 0, 2.0) is none
+}
+
+test "a patch moves as far as the pointer does, whether it's held on the wall or the sill" {
+  var candle = solved_candle()
+  on_sill = lens.from_sill(candle.puzzle.shards[1].pivot)
+  pixel = each(lens.from_wall(point(2.0, -12.0)), on_sill)
+  grip = grip_at(candle, pixel)
+  before = sight_of(candle).spot_of(grip.shard) else panic("no patch")
+  candle.set(grip.shard, sight_of(candle).dragged(grip, pixel + point(60.0, -40.0)))
+  after = sight_of(candle).spot_of(grip.shard) else panic("no patch")
+  expect (lens.from_wall(after) - lens.from_wall(before) - point(60.0, -40.0)).length() < 0.5
+}
+
+test "a patch that's out of sight comes to the pointer" {
+  var candle = solved_candle()
+  late = sun.evening
+  expect not sight_of(candle, time: late).is_in_view(3)
+  grip = grip_at(candle, lens.from_sill(candle.puzzle.shards[3].pivot), time: late)
+  candle.set(3, sight_of(candle, time: late).dragged(grip, lens.from_wall(point(5.0, 5.0))))
+  after = sight_of(candle, time: late).spot_of(3) else panic("no patch")
+  expect (after - point(5.0, 5.0)).length() < 0.05
+}
+
+test "the knob follows the pointer round the ring" {
+  var candle = solved_candle()
+  ring = ring_of(candle.mirrors()[0], sun.at(13, 0)) else panic("no ring")
+  grip = grip_at(candle, lens.from_wall(ring.knob))
+  goal = ring.outline.corners[each(0..72)]
+  candle.set(0, sight_of(candle).dragged(grip, lens.from_wall(goal)))
+  turned = ring_of(candle.mirrors()[0], sun.at(13, 0)) else panic("no ring")
+  expect (turned.knob - goal).length() < 1e-6 and turned.center == ring.center
+}

@@ -1,0 +1,68 @@
+// Helpers for the page tests, which play with the pointer as a person does.
+import test_tabs { BrowserTab, css, open_blank_tab, wait }
+import ../camera { Camera }
+import ../grip
+import ../rules/cutting
+import ../rules/game { Game }
+import ../rules/levels
+import ../rules/light { Mirror }
+import ../rules/mirror { Setting }
+import ../rules/space { Point }
+import ../rules/sun { Time }
+
+pub fn room() -> Text { css("canvas") }
+
+pub fn open_page(address: Str = "/") -> BrowserTab {
+  tab = open_blank_tab()
+  tab.resize(1280, 800)
+  tab.visit(address)
+  wait(50ms)
+  tab
+}
+
+pub fn camera_of(tab: BrowserTab) -> Camera {
+  box = tab.bounding_box(room())
+  Camera(box.width, box.height)
+}
+
+pub fn fresh(title: Str) -> Game {
+  level = levels.all.first_where(it => it.title == title) else panic("there's no such level")
+  Game(cutting.puzzle_of(level.drawings))
+}
+
+pub fn matches(tab: BrowserTab) -> List<Text> { tab.texts(css(".match")) }
+
+pub fn point_to(tab: BrowserTab, pixel: Point) { tab.point_at(room(), pixel.x, pixel.y) }
+
+pub fn drag(tab: BrowserTab, from: Point, to: Point) {
+  point_to(tab, from)
+  tab.pointer_down()
+  point_to(tab, from + 20.0)
+  point_to(tab, to)
+  tab.pointer_up()
+}
+
+pub fn ring_at(game: Game, shard: Int, setting: Setting, time: Time) -> grip.Ring {
+  grip.ring_of(Mirror(game.puzzle.shards[shard], setting), time)
+    else panic("the shard throws nothing")
+}
+
+// Drags a shard that hasn't been touched yet to its place, and then spins it by its knob. The clock
+// has to show the hour of the shard's picture.
+pub fn place(tab: BrowserTab, game: Game, shard: Int) {
+  lens = camera_of(tab)
+  time = game.home_of(shard)?.time else panic("the shard has no place")
+  (start, solution) = (game.settings[shard], game.puzzle.solution[shard])
+  goal = ring_at(game, shard, solution, time)
+  stand = lens.from_sill(game.puzzle.shards[shard].pivot)
+  sight = grip.Sight { game, time, camera: lens }
+  held_at = if sight.is_in_view(shard) {
+    lens.from_wall(ring_at(game, shard, start, time).center)
+  } else {
+    stand
+  }
+
+  drag(tab, stand, stand + lens.from_wall(goal.center) - held_at)
+  knob = ring_at(game, shard, Setting { ..solution, spin: start.spin }, time).knob
+  drag(tab, lens.from_wall(knob), lens.from_wall(goal.knob))
+}

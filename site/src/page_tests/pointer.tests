@@ -1,0 +1,46 @@
+import test_tabs { BrowserTab, open_blank_tab, wait }
+import ./player { camera_of, drag, fresh, matches, open_page, place, room }
+import ../rules/space { Point, point }
+
+with test_tabs
+
+// The kite's patch starts here, and belongs at about 0,1.
+const start = point(-39.0, 3.0)
+
+fn is_lit(tab: BrowserTab, spot: Point) -> Bool {
+  wait(50ms)
+  pixel = camera_of(tab).from_wall(spot)
+  tab.color_at(room(), pixel.x, pixel.y).r > 200
+}
+
+test "dragging a patch moves the light, and spinning it finishes the kite" {
+  tab = open_page()
+  expect matches(tab) == ["0%"] and is_lit(tab, start) and not is_lit(tab, point(0.0, 1.0))
+  place(tab, fresh("Kite"), 0)
+  expect matches(tab) == ["100%"] and not is_lit(tab, start) and is_lit(tab, point(0.0, 1.0))
+}
+
+test "a patch that's dragged off the canvas stays in view" {
+  tab = open_page()
+  lens = camera_of(tab)
+  drag(tab, lens.from_wall(start), point(lens.width + 200.0, lens.origin.y))
+  expect is_lit(tab, lens.to_wall(point(lens.width - 25.0, lens.origin.y)))
+}
+
+test "a second finger is ignored, and a touch that's canceled puts the patch back" {
+  tab = open_blank_tab()
+  tab.add_touch_screen()
+  tab.resize(1280, 800)
+  tab.visit("/")
+  wait(50ms)
+  lens = camera_of(tab)
+  (from, to) = (lens.from_wall(start), lens.from_wall(point(10.0, 0.0)))
+  tab.finger_down(room(), from.x, from.y)
+  tab.finger_move(room(), to.x, to.y)
+  tab.finger_down(room(), to.x, to.y + 5.0, finger: 2)
+  tab.finger_move(room(), to.x + 300.0, to.y, finger: 2)
+  tab.finger_up(finger: 2)
+  expect is_lit(tab, point(10.0, 0.0)) and not is_lit(tab, start)
+  tab.cancel_touch()
+  expect not is_lit(tab, point(10.0, 0.0)) and is_lit(tab, start)
+}

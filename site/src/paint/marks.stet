@@ -1,0 +1,36 @@
+// What's drawn over the room to help the player. These are in pixels.
+import browser
+import math { pi }
+import ./strokes { Pen, discs, fill, outline, stroke }
+import ../camera { Camera }
+import ../grip { Ring }
+import ../rules/polygon { Polygon }
+import ../rules/space { point }
+
+const ink = "#2a1c14"
+const cream = "#fff3c4"
+
+fn outline_on_wall(pen: Pen, camera: Camera, shape: Polygon) {
+  outline(pen, [Polygon(shape.corners.map(corner => camera.from_wall(corner)))])
+}
+
+pub fn draw_selection(pen: Pen, camera: Camera, patch: Polygon, ring: Ring) {
+  outline_on_wall(pen, camera, patch)
+  stroke(pen, cream, 1.5)
+  outline_on_wall(pen, camera, ring.outline)
+  stroke(pen, "rgb(30 20 20 / 0.3)", 3.5)
+  stroke(pen, "rgb(255 243 196 / 0.7)", 1.5)
+  knob = camera.from_wall(ring.knob)
+  discs(pen, [knob], 13.5, "rgb(30 20 20 / 0.5)")
+  discs(pen, [knob], 12.0, cream)
+
+  // The knob has a curved arrow on it.
+  pen.begin_path()
+  pen.arc(knob.x, knob.y, 5.5, 0.1 * pi, 1.6 * pi)
+  stroke(pen, ink, 1.8)
+  fill(
+    pen,
+    [Polygon([point(1.5, -9.0), point(6.5, -3.5), point(-0.5, -1.8)].map(it => it + knob))],
+    ink,
+  )
+}

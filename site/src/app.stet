@@ -1,12 +1,13 @@
-import ./play
+import ./panel
 import ./stage { Stage }
 
 view Page() {
   <main class="desk dark">
-    <div class="stage"><Stage/></div>
+    <Stage/>
     <aside>
       <h1>"Sunlight for the Desk"</h1>
-      <output class="match">"{play.matches[0]}%"</output>
+      <panel.Pictures/>
+      <panel.ClockControls/>
     </aside>
   </main>
 }

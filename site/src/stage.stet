@@ -1,6 +1,7 @@
 // The canvas that shows the room, and takes the pointer.
 import browser
 import ./camera { Camera }
+import ./clock
 import ./grip { Sight }
 import ./paint/scene { Scene }
 import ./paint/wall { Guide }
@@ -17,20 +18,26 @@ var lens = Camera(900.0, 700.0)
 var press: Press? = none
 var is_over_handle = false
 
-live time = play.game.puzzle.pictures[0].time
-live guide = Guide(light.thrown(play.game.puzzle.parts_of(play.game.puzzle.pictures[0])))
+live puzzle = play.game.puzzle
+live guides = @puzzle.pictures.map(picture => Guide(light.thrown(@puzzle.parts_of(picture))))
 
 live room = Scene {
-  time: @time,
+  time: clock.time,
   mirrors: play.game.mirrors(),
-  patches: play.game.patches(@time),
+  patches: play.patches,
   selected: play.selected,
-  guide: @guide,
-  guide_strength: 1.0,
-  warmth: F64(play.matches[0]) / 100.0,
+  guide: play.nearest.map(i => @guides[i]) else Guide {},
+  guide_strength: if @closeness == 1.0 { 1.0 } else { @closeness * 0.5 },
+  warmth: F64(play.nearest.map(i => play.matches[i]) else 60) / 100.0 * @closeness,
 }
 
-fn sight() -> Sight { Sight { game: play.game, time: @time, camera: @lens } }
+// This is 1 at a picture's hour, and falls to 0 in the 40 minutes on either side.
+live closeness = match play.nearest {
+  some(i) => max(0.0, 1.0 - F64((@puzzle.pictures[i].time - clock.time).abs()) / 2400.0)
+  none => 1.0
+}
+
+fn sight() -> Sight { Sight { game: play.game, time: clock.time, camera: @lens } }
 
 fn grip_under(event: PointerEvent) -> grip.Grip? {
   sight().grip_at(point(event.x, event.y), play.selected, if event.touch { 24.0 } else { 16.0 })
@@ -69,16 +76,18 @@ pub view Stage() {
     scene.paint(document.element("canvas#room"), @lens, @room)
   }
 
-  <canvas
-    id="room"
-    role="img"
-    aria-label="A dim room, with a frame on the wall and mirror shards on the windowsill"
-    class.can-grab={@is_over_handle}
-    class.grabbing={play.held is not none}
-    on.mount={follow_size(element)}
-    on.pointerdown={pick_up(event)}
-    on.pointermove={drag(event)}
-    on.pointerup={if is_holding(event) { play.finish_move() }}
-    on.pointercancel={if is_holding(event) { play.cancel_move() }}
-  ></canvas>
+  <div class="stage">
+    <canvas
+      id="room"
+      role="img"
+      aria-label="A dim room, with a frame on the wall and mirror shards on the windowsill"
+      class.can-grab={@is_over_handle}
+      class.grabbing={play.held is not none}
+      on.mount={follow_size(element)}
+      on.pointerdown={pick_up(event)}
+      on.pointermove={drag(event)}
+      on.pointerup={if is_holding(event) { play.finish_move() }}
+      on.pointercancel={if is_holding(event) { play.cancel_move() }}
+    ></canvas>
+  </div>
 }

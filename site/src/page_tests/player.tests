@@ -32,6 +32,14 @@ pub fn fresh(title: Str) -> Game {
 
 pub fn matches(tab: BrowserTab) -> List<Text> { tab.texts(css(".match")) }
 
+pub fn time_shown(tab: BrowserTab) -> Text { tab.texts(css("time")).join("") }
+
+pub fn is_lit(tab: BrowserTab, spot: Point) -> Bool {
+  wait(50ms)
+  pixel = camera_of(tab).from_wall(spot)
+  tab.color_at(room(), pixel.x, pixel.y).r > 200
+}
+
 pub fn point_to(tab: BrowserTab, pixel: Point) { tab.point_at(room(), pixel.x, pixel.y) }
 
 pub fn drag(tab: BrowserTab, from: Point, to: Point) {

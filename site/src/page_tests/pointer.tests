@@ -1,17 +1,11 @@
-import test_tabs { BrowserTab, open_blank_tab, wait }
-import ./player { camera_of, drag, fresh, matches, open_page, place, room }
-import ../rules/space { Point, point }
+import test_tabs { open_blank_tab, wait }
+import ./player { camera_of, drag, fresh, is_lit, matches, open_page, place, room }
+import ../rules/space { point }
 
 with test_tabs
 
 // The kite's patch starts here, and belongs at about 0,1.
 const start = point(-39.0, 3.0)
-
-fn is_lit(tab: BrowserTab, spot: Point) -> Bool {
-  wait(50ms)
-  pixel = camera_of(tab).from_wall(spot)
-  tab.color_at(room(), pixel.x, pixel.y).r > 200
-}
 
 test "dragging a patch moves the light, and spinning it finishes the kite" {
   tab = open_page()

@@ -76,3 +76,8 @@ pub fn Puzzle.parts_of(self, picture: Picture) -> List<Patch?> {
     if patch?.whole.overlap(brightness.frame()) is none { none } else { patch }
   })
 }
+
+// The number of the picture whose hour is nearest to `time`.
+pub fn Puzzle.picture_near(self, time: Time) -> Int? {
+  List.filled_by(@pictures.size, i => i).min_by(i => (@pictures[i].time - time).abs())
+}

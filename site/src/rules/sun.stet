@@ -26,3 +26,24 @@ pub fn ray(time: Time) -> Vector {
 }
 
 pub fn clock_text(time: Time) -> Text { "{time / 3600}:{(time / 60 % 60).zero_pad(2)}" }
+
+// How far `time` is from the nearest of `stops`, in seconds.
+fn distance_to(stops: [Time], time: Time) -> Int {
+  stops.map(stop => (stop - time).abs()).min() else 0
+}
+
+// Where a running clock is after some real seconds. It lingers near each stop and never skips one,
+// and after the evening it starts the day again.
+pub fn advance(time: Time, seconds: F64, stops: [Time]) -> Time {
+  claim result > time or (time == evening and result == morning)
+  claim every stop in stops { not (time < stop < result) }
+
+  if time == evening { return morning }
+  step = (F64(300 + distance_to(stops, time)) * seconds).to_int_clamped(1, 3600)
+  var next = min(time + step, evening)
+  for stop in stops {
+    if time < stop < next { next = stop }
+  }
+
+  next
+}

@@ -12,3 +12,9 @@ test "all day, sunlight comes down through the window and swings to the right" {
 }
 
 expect clock_text(at(9, 5)) == "9:05" and clock_text(evening) == "16:00"
+
+test "a running clock lingers near a stop, hurries far from one, and lands on it" {
+  expect advance(noon, 0.1, [noon]) == noon + 30
+  expect advance(at(14, 0), 0.1, [noon]) == at(14, 0) + 750
+  expect advance(noon - 10, 0.1, [noon]) == noon and advance(evening, 0.1, [noon]) == morning
+}

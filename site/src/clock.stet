@@ -1,0 +1,53 @@
+// The time of day in the room. It moves the sun, and never a mirror.
+import ./motion
+import ./rules/sun { Time }
+
+pub var time: Time = sun.at(11, 0)
+
+// Where the clock is being wound to, if it is.
+var destination: Time? = none
+
+// Runs on until it comes round to one of `stops`.
+pub action run(stops: List<Time>) {
+  restart if running
+
+  finish_winding()
+  var last_frame = await Window.next_frame()
+  loop {
+    now = await Window.next_frame()
+
+    // A hidden tab gets no frames, so a long gap counts as a short one.
+    @time = sun.advance(@time, min(now - last_frame, 100.0) / 1000.0, stops)
+    last_frame = now
+    if stops.has(@time) { return }
+  }
+}
+
+// Goes quickly to another time, so that the eye can follow the patches there.
+pub action wind_to(goal: Time) {
+  restart if running
+
+  run.stop()
+  @destination = goal
+  from = @time
+  await motion.animate(700.0, share => {
+    @time = (F64(from) + F64(goal - from) * share).to_int_clamped(sun.morning, sun.evening)
+  })
+
+  @destination = none
+}
+
+fn finish_winding() {
+  wind_to.stop()
+  if @destination.take() is some(goal) { @time = goal }
+}
+
+pub fn halt() {
+  run.stop()
+  finish_winding()
+}
+
+pub fn set(to: Time) {
+  halt()
+  @time = to
+}

@@ -1,0 +1,44 @@
+import test_tabs { becomes_true, wait }
+import ./player { camera_of, drag, fresh, is_lit, matches, open_page, place, time_shown }
+import ../rules/space { point }
+import ../rules/sun
+
+with test_tabs
+
+const middle = point(0.0, 1.0)
+
+test "a running clock carries the picture away, and stops when it comes back" {
+  tab = open_page()
+  tab.set_frame_rate(10)
+  place(tab, fresh("Kite"), 0)
+  tab.click("Let the clock run")
+  wait(3s)
+  expect time_shown(tab) != "11:00" and not is_lit(tab, middle)
+  expect becomes_true(10s, () => tab.is_visible("Let the clock run"))
+  expect time_shown(tab) == "11:00" and is_lit(tab, middle) and matches(tab) == ["100%"]
+}
+
+test "the clock can be set, stopped, and wound back to the picture's hour" {
+  tab = open_page()
+  tab.type("Time of day", "{sun.at(14, 35)}")
+  expect time_shown(tab) == "14:35"
+  tab.click("Let the clock run")
+  wait(100ms)
+  tab.click("Stop the clock")
+  stopped_at = time_shown(tab)
+  wait(300ms)
+  expect time_shown(tab) == stopped_at and stopped_at != "14:35"
+  tab.click("Kite at 11:00")
+  wait(1s)
+  expect time_shown(tab) == "11:00"
+}
+
+test "picking up a shard while the clock is being wound takes it to the very hour" {
+  tab = open_page()
+  tab.type("Time of day", "{sun.at(15, 0)}")
+  tab.click("Kite at 11:00")
+  wait(100ms)
+  stand = camera_of(tab).from_sill(fresh("Kite").puzzle.shards[0].pivot)
+  drag(tab, stand, stand + point(0.0, -200.0))
+  expect time_shown(tab) == "11:00"
+}

@@ -4,6 +4,7 @@
 
 :root {
   --font-heading: "Iowan Old Style", "Palatino Linotype", Palatino, Georgia, serif;
+  --gold: #f6c667;
   --night: #11121d;
   background: var(--night);
 }
@@ -16,7 +17,6 @@ canvas.can-grab { cursor: grab; }
 canvas.grabbing { cursor: grabbing; }
 
 aside {
-  --gold: #f6c667;
   display: flex;
   flex-direction: column;
   gap: 1.1rem;
@@ -58,3 +58,32 @@ input[type="range"] { width: 100%; }
 .clock .row { --gap: 0.5rem; }
 .clock .row > svg { color: var(--gold); }
 .clock time { font: 1.4rem var(--font-heading); font-variant-numeric: lining-nums tabular-nums; }
+
+.level { display: grid; gap: 0.75rem; }
+.level hgroup { display: grid; gap: 0; margin: 0; }
+.level hgroup p { font-size: 0.75rem; letter-spacing: 0.08em; text-transform: uppercase; color: var(--muted-foreground); }
+.level h2 { margin: 0; font-size: 1.9rem; font-weight: 500; line-height: 1.15; }
+.note, .victory p { font-size: 0.9rem; line-height: 1.45; color: #c3c4d4; }
+.victory { display: grid; gap: 0.6rem; }
+.victory strong { color: var(--gold); }
+
+dialog { background: #1b1c2c; }
+dialog h2 { margin: 0; font-size: 1.5rem; font-weight: 500; }
+dialog header p { margin: 0; }
+dialog.gallery { width: min(46rem, 94vw); max-width: none; }
+.tiles { display: grid; grid-template-columns: repeat(auto-fill, minmax(8.75rem, 1fr)); gap: 0.75rem; }
+.tiles button {
+  display: grid;
+  gap: 0.4rem;
+  padding: 0.75rem;
+  text-align: center;
+  background: #12131f;
+  border: 1px solid #2f3045;
+  border-radius: 0.6rem;
+}
+.tiles button:hover, .tiles button[aria-current="true"] { border-color: var(--gold); }
+.tiles small { color: var(--muted-foreground); }
+.thumbnails { display: flex; justify-content: center; align-items: center; height: 5.5rem; }
+.thumbnails svg { flex: 1; min-width: 0; width: 100%; height: 100%; }
+.thumbnails polygon { fill: #3f445e; mix-blend-mode: screen; }
+.won polygon { fill: #eba542; }

@@ -1,13 +1,36 @@
+import icons { Icon }
+import ./gallery { Gallery }
 import ./panel
+import ./play
+import ./rules/levels
 import ./stage { Stage }
 
 view Page() {
+  var shows_gallery = false
+
   <main class="desk dark">
     <Stage/>
     <aside>
-      <h1>"Sunlight for the Desk"</h1>
-      <panel.Pictures/>
+      <header class="row">
+        <h1>"Sunlight for the Desk"</h1>
+      </header>
+      <section class="level">
+        <div class="row">
+          <hgroup>
+            <p>"Level {play.level_number + 1} of {levels.all.size}"</p>
+            <h2>{play.level.title}</h2>
+          </hgroup>
+          <button class="small end" on.click={@shows_gallery = true}>
+            <Icon name={icons.layout_grid}/>"Levels"
+          </button>
+        </div>
+        <div aria-live="polite">
+          if play.is_won { <panel.Victory/> } else { <p class="note">{play.level.note}</p> }
+        </div>
+        <panel.Pictures/>
+      </section>
       <panel.ClockControls/>
     </aside>
+    if @shows_gallery { <Gallery on.close={@shows_gallery = false}/> }
   </main>
 }

@@ -2,7 +2,7 @@
 import ./motion
 import ./rules/sun { Time }
 
-pub var time: Time = sun.at(11, 0)
+pub var time: Time = sun.noon
 
 // Where the clock is being wound to, if it is.
 var destination: Time? = none

@@ -3,6 +3,7 @@ import icons { Icon }
 import ./clock
 import ./play
 import ./rules/brightness { pass_mark }
+import ./rules/levels
 import ./rules/sun { clock_text }
 
 // Each picture that's wanted, with how well it's matched at its own hour.
@@ -26,6 +27,26 @@ pub view Pictures() {
       </li>
     }
   </ul>
+}
+
+pub view Victory() {
+  live is_last = play.level_number + 1 == levels.all.size
+
+  <div class="victory">
+    <p>
+      <strong>"The desk has its light."</strong>
+      if play.matches.size > 1 {
+        " Let the clock run, and watch one picture turn into the other."
+      } else {
+        " Let the clock run, and watch the picture drift apart."
+      }
+    </p>
+    if not @is_last {
+      <button class="primary" on.click={play.open(play.level_number + 1)}>
+        "Next level" <Icon name={icons.arrow_right}/>
+      </button>
+    }
+  </div>
 }
 
 pub view ClockControls() {

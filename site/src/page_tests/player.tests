@@ -20,6 +20,13 @@ pub fn open_page(address: Str = "/") -> BrowserTab {
   tab
 }
 
+pub fn open_level(title: Str) -> BrowserTab {
+  tab = open_page()
+  tab.click("Levels")
+  tab.click(title)
+  tab
+}
+
 pub fn camera_of(tab: BrowserTab) -> Camera {
   box = tab.bounding_box(room())
   Camera(box.width, box.height)
@@ -45,7 +52,7 @@ pub fn point_to(tab: BrowserTab, pixel: Point) { tab.point_at(room(), pixel.x, p
 pub fn drag(tab: BrowserTab, from: Point, to: Point) {
   point_to(tab, from)
   tab.pointer_down()
-  point_to(tab, from + 20.0)
+  if (to - from).length() < 5.0 { point_to(tab, from + 20.0) }
   point_to(tab, to)
   tab.pointer_up()
 }
@@ -63,14 +70,20 @@ pub fn place(tab: BrowserTab, game: Game, shard: Int) {
   (start, solution) = (game.settings[shard], game.puzzle.solution[shard])
   goal = ring_at(game, shard, solution, time)
   stand = lens.from_sill(game.puzzle.shards[shard].pivot)
-  sight = grip.Sight { game, time, camera: lens }
-  held_at = if sight.is_in_view(shard) {
-    lens.from_wall(ring_at(game, shard, start, time).center)
+  if (grip.Sight { game, time, camera: lens }).is_in_view(shard) {
+    // The stand is near the edge of the window, so a long way takes several drags.
+    way = lens.from_wall(goal.center) - lens.from_wall(ring_at(game, shard, start, time).center)
+    drags = max(way.x.abs() / 100.0, way.y / 50.0).ceil().to_int_clamped(1, 50)
+    for _ in 0..drags { drag(tab, stand, stand + way / F64(drags)) }
   } else {
-    stand
+    drag(tab, stand, lens.from_wall(goal.center))
   }
 
-  drag(tab, stand, stand + lens.from_wall(goal.center) - held_at)
+  // A shape that looks the same from two sides may have settled already.
+  var aimed = copy game
+  aimed.aim(shard, goal.center, time)
+  if aimed.settle(shard) { return }
+
   knob = ring_at(game, shard, Setting { ..solution, spin: start.spin }, time).knob
   drag(tab, lens.from_wall(knob), lens.from_wall(goal.knob))
 }

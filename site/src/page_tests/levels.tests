@@ -1,0 +1,77 @@
+import test_tabs { BrowserTab, css, open_blank_tab, wait }
+import ./player { camera_of, drag, fresh, matches, open_level, open_page, place, time_shown }
+import ../rules/levels
+import ../rules/space { point }
+
+with test_tabs
+
+const won = "The desk has its light."
+
+fn title(tab: BrowserTab) -> List<Text> { tab.texts(css("aside h2")) }
+
+test "every level can be won with the pointer" {
+  set_time_limit(120s)
+  level = levels.all[each(0..levels.all.size)]
+  (tab, game) = (open_level(level.title), fresh(level.title))
+  for picture in game.puzzle.pictures {
+    tab.type("Time of day", "{picture.time}")
+    for shard in 0..game.settings.size {
+      if game.home_of(shard)?.time != picture.time { continue }
+      expect not tab.is_visible(won)
+      place(tab, game, shard)
+    }
+  }
+
+  expect tab.is_visible(won) and matches(tab) == List<Text>.filled(level.drawings.size, "100%")
+}
+
+test "a win leads to the next level, and is remembered after a reload" {
+  tab = open_page()
+  place(tab, fresh("Kite"), 0)
+  tab.click("Next level")
+  expect title(tab) == ["Sailboat"] and tab.is_visible("Level 2 of 11") and not tab.is_visible(won)
+  tab.reload()
+  expect title(tab) == ["Sailboat"] and time_shown(tab) == "10:30"
+  tab.click("Levels")
+  expect tab.is_visible("1 of 11 lit")
+  tab.click("Kite, lit")
+  expect matches(tab) == ["100%"] and time_shown(tab) == "11:00"
+}
+
+test "a level stays lit in the list when its picture is pulled apart" {
+  tab = open_page()
+  place(tab, fresh("Kite"), 0)
+  drag(tab, camera_of(tab).origin, camera_of(tab).from_wall(point(40.0, 0.0)))
+  expect matches(tab) == ["0%"] and not tab.is_visible(won)
+  tab.click("Levels")
+  expect tab.is_visible("Kite, lit")
+}
+
+test "changing level stops the clock, and selects a shard that's there" {
+  (tab, game) = (open_level("Cat"), fresh("Cat"))
+  place(tab, game, 6)
+  tab.click("Let the clock run")
+  tab.click("Levels")
+  tab.click("Kite")
+  wait(300ms)
+  expect time_shown(tab) == "11:00"
+  place(tab, fresh("Kite"), 0)
+  expect tab.is_visible(won)
+}
+
+test "saved text that's damaged, or doesn't fit the level, gives a fresh start" {
+  tab = open_blank_tab()
+  tab.store(
+    :local,
+    "sunlight",
+    each(
+      "nonsense",
+      `{"last_played":"Gone","records":{"Kite":{"settings":[{},{}]}}}`,
+      `{"records":{"Kite":{"settings":[{"tilt":99999}]}}}`,
+    ),
+  )
+  tab.visit("/")
+  wait(50ms)
+  place(tab, fresh("Kite"), 0)
+  expect tab.is_visible(won)
+}

@@ -87,3 +87,25 @@ dialog.gallery { width: min(46rem, 94vw); max-width: none; }
 .thumbnails svg { flex: 1; min-width: 0; width: 100%; height: 100%; }
 .thumbnails polygon { fill: #3f445e; mix-blend-mode: screen; }
 .won polygon { fill: #eba542; }
+
+.shard { display: grid; gap: 0.45rem; }
+.shard .row { --gap: 0.4rem; margin-top: 0.3rem; }
+.picker { display: flex; gap: 0.3rem; margin-bottom: 0.3rem; }
+.picker button {
+  flex: 0 1 2.2rem;
+  aspect-ratio: 1;
+  text-align: center;
+  font-size: 0.875rem;
+  background: #222336;
+  border: 1px solid #3a3b52;
+  border-radius: 50%;
+}
+.picker .home { color: #2a1c14; background: var(--gold); border-color: var(--gold); }
+.picker [aria-pressed="true"] { box-shadow: 0 0 0 2px #171826, 0 0 0 3.5px #fff3c4; }
+.dial { display: grid; grid-template-columns: 2.4rem 1fr 3.2rem; align-items: center; gap: 0.4rem; font-size: 0.875rem; }
+.reading { text-align: end; font-variant-numeric: tabular-nums; color: var(--muted-foreground); }
+
+dialog.help { width: min(44rem, 94vw); max-width: none; }
+.help-columns { display: grid; grid-template-columns: repeat(auto-fit, minmax(16rem, 1fr)); gap: 1rem 2rem; font-size: 0.9rem; }
+.help-columns p { margin: 0 0 0.8rem; color: #c3c4d4; }
+.help-columns strong { color: var(--gold); }

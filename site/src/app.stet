@@ -1,5 +1,7 @@
 import icons { Icon }
 import ./gallery { Gallery }
+import ./help { Help }
+import ./keys
 import ./panel
 import ./play
 import ./rules/levels
@@ -7,12 +9,16 @@ import ./stage { Stage }
 
 view Page() {
   var shows_gallery = false
+  var shows_help = false
 
-  <main class="desk dark">
+  <main class="desk dark" on.keydown={keys.press(event)}>
     <Stage/>
     <aside>
       <header class="row">
         <h1>"Sunlight for the Desk"</h1>
+        <button class="ghost icon small end" aria-label="How to play" on.click={@shows_help = true}>
+          <Icon name={icons.circle_question_mark}/>
+        </button>
       </header>
       <section class="level">
         <div class="row">
@@ -29,8 +35,10 @@ view Page() {
         </div>
         <panel.Pictures/>
       </section>
+      <panel.ShardControls/>
       <panel.ClockControls/>
     </aside>
     if @shows_gallery { <Gallery on.close={@shows_gallery = false}/> }
+    if @shows_help { <Help on.close={@shows_help = false}/> }
   </main>
 }

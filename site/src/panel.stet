@@ -4,6 +4,7 @@ import ./clock
 import ./play
 import ./rules/brightness { pass_mark }
 import ./rules/levels
+import ./rules/mirror { Setting, max_slope, steps_per_degree }
 import ./rules/sun { clock_text }
 
 // Each picture that's wanted, with how well it's matched at its own hour.
@@ -70,7 +71,85 @@ pub view ClockControls() {
       max={sun.evening}
       step="300"
       value={clock.time}
+      on.keydown={keep_arrows(event)}
       on.input={play.set_clock(value)}
     />
   </section>
+}
+
+// A slider that has the focus gets the arrow keys, in place of the page's shortcuts.
+fn keep_arrows(event: KeyEvent) {
+  if event.key.starts_with("Arrow") { event.stop_propagation() }
+}
+
+fn slope_text(slope: Int) -> Text { "{(F64(slope) / F64(steps_per_degree)).to_fixed(1)}°" }
+
+pub view ShardControls() {
+  <section class="shard" aria-label="Shard">
+    <div class="picker" role="group" aria-label="Shards">
+      for shard in 0..play.game.settings.size {
+        is_home = play.game.is_home(shard)
+        <button
+          class="plain"
+          class.home={is_home}
+          aria-label={if is_home { "Shard {shard + 1}, in place" } else { "Shard {shard + 1}" }}
+          aria-pressed={shard == play.selected}
+          on.click={play.select(shard)}
+        >
+          "{shard + 1}"
+        </button>
+      }
+    </div>
+    <SlopeDial
+      label="Tilt"
+      slope={play.setting.tilt}
+      on.turn={play.nudge(Setting { ..play.setting, tilt: value })}
+    />
+    <SlopeDial
+      label="Lean"
+      slope={play.setting.lean}
+      on.turn={play.nudge(Setting { ..play.setting, lean: value })}
+    />
+    <Dial label="Spin" reading="{play.setting.spin}°">
+      <input
+        type="range"
+        aria-label="Spin"
+        min="0"
+        max="359"
+        value={play.setting.spin}
+        on.input={play.nudge(Setting { ..play.setting, spin: value })}
+      />
+    </Dial>
+    <div class="row">
+      <button class="small" disabled={not play.can_undo} on.click={play.take_back()}>
+        <Icon name={icons.undo_2}/>"Undo"
+      </button>
+      <button class="small" on.click={play.start_over()}>
+        <Icon name={icons.shuffle}/>"Start over"
+      </button>
+    </div>
+  </section>
+}
+
+view SlopeDial(label: Str, slope: mirror.Slope, on.turn: mirror.Slope) {
+  <Dial label={label} reading={slope_text(slope)}>
+    <input
+      type="range"
+      aria-label={label}
+      aria-valuetext={slope_text(slope)}
+      min={-max_slope}
+      max={max_slope}
+      step="10"
+      value={slope}
+      on.input={on.turn(value)}
+    />
+  </Dial>
+}
+
+view Dial(label: Str, reading: Str, children: view()) {
+  <div class="dial" on.keydown={keep_arrows(event)}>
+    <span aria-hidden="true">{label}</span>
+    children()
+    <span class="reading" aria-hidden="true">{reading}</span>
+  </div>
 }

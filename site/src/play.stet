@@ -1,4 +1,5 @@
 // The game that's on the sill, and the move that's being made in it.
+import extra/undo
 import ./clock
 import ./grip { Grip }
 import ./rules/cutting
@@ -15,12 +16,18 @@ pub var selected = 0
 // What the pointer is holding, which is always the selected shard.
 pub var held: Grip? = none
 
-// A move is one drag. While it's under way, this has the selected shard's setting from before it.
-var move_start: Setting? = none
+// A move is one drag, or one burst of nudges. It keeps the settings from before it, and how far the
+// selected shard then was from its place.
+data Move { before: List<Setting>, gap: F64 }
+
+var move: Move? = none
+var history = undo.History<List<Setting>>.new()
 
 pub live level = levels.all[@level_number]
 pub live matches = @game.matches()
-pub live is_won = @move_start is none and game.is_won(@matches)
+pub live is_won = @move is none and game.is_won(@matches)
+pub live setting = @game.settings[@selected]
+pub live can_undo = @history.can_undo() or @move is not none
 pub live patches = @game.patches(clock.time)
 
 // The number of the picture whose hour the clock is nearest to.
@@ -43,32 +50,74 @@ pub fn open(number: Int) {
   @level_number = number
   @game = resume(number)
   @selected = 0
+  @history.clear()
   clock.set(game.opening_time(@game.puzzle))
   saves.note_visit(@level.title)
 }
 
+pub fn select(shard: Int) {
+  finish_move()
+  if 0 <= shard < @game.settings.size { @selected = shard }
+}
+
 pub fn grab(grip: Grip) {
   clock.halt()
-  finish_move()
-  @selected = grip.shard
+  select(grip.shard)
   @held = grip
 }
 
-pub fn adjust(setting: Setting) {
-  if @move_start is none { @move_start = @game.settings[@selected] }
-  @game.set(@selected, setting)
+pub fn adjust(to: Setting) {
+  if @move is none {
+    @move = Move { before: @game.settings, gap: @game.gap_of(@selected) }
+  }
+
+  @game.set(@selected, to)
+}
+
+// Keys, sliders and the wheel have no letting go, so their move ends when they pause.
+pub action nudge(to: Setting) {
+  restart if running
+
+  clock.halt()
+  adjust(to)
+  await sleep(400ms)
+  if @held is none { finish_move() }
 }
 
 pub fn finish_move() {
-  @held = none
-  if @move_start.take() is none { return }
-  _ = @game.settle(@selected)
-  saves.keep(@level.title, @game.settings, @is_won)
+  was_dragged = @held.take() is not none
+  made = @move.take() else return
+
+  // A nudge away from a shard's place mustn't be pulled back, or the keys could never free it.
+  if was_dragged or @game.gap_of(@selected) < made.gap { _ = @game.settle(@selected) }
+  if @game.settings != made.before { @history.record(made.before) }
+  save()
 }
 
 pub fn cancel_move() {
   @held = none
-  if @move_start.take() is some(start) { @game.set(@selected, start) }
+  if @move.take() is some(made) { @game.restore(made.before) }
+}
+
+fn save() { saves.keep(@level.title, @game.settings, @is_won) }
+
+pub fn take_back() {
+  if @move is not none { return cancel_move() }
+  @held = none
+  var settings = copy @game.settings
+  if not @history.undo(edit settings) { return }
+  @game.restore(settings)
+  save()
+}
+
+// This is one step, which Undo takes back.
+pub fn start_over() {
+  finish_move()
+  before = copy @game.settings
+  @game = Game(@game.puzzle)
+  if @game.settings != before { @history.record(before) }
+  clock.set(game.opening_time(@game.puzzle))
+  save()
 }
 
 pub fn set_clock(time: Time) {

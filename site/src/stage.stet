@@ -18,6 +18,9 @@ var lens = Camera(900.0, 700.0)
 var press: Press? = none
 var is_over_handle = false
 
+// A trackpad turns the wheel by less than a degree at a time, so what's left over is kept.
+var wheel_degrees = 0.0
+
 live puzzle = play.game.puzzle
 live guides = @puzzle.pictures.map(picture => Guide(light.thrown(@puzzle.parts_of(picture))))
 
@@ -37,7 +40,7 @@ live closeness = match play.nearest {
   none => 1.0
 }
 
-fn sight() -> Sight { Sight { game: play.game, time: clock.time, camera: @lens } }
+pub fn sight() -> Sight { Sight { game: play.game, time: clock.time, camera: @lens } }
 
 fn grip_under(event: PointerEvent) -> grip.Grip? {
   sight().grip_at(point(event.x, event.y), play.selected, if event.touch { 24.0 } else { 16.0 })
@@ -59,6 +62,15 @@ fn drag(event: PointerEvent) {
     if (pixel - press.start).length() >= least_drag { press.has_moved = true }
     if press.has_moved { play.adjust(sight().dragged(held, pixel)) }
   }
+}
+
+fn spin_by_wheel(event: PointerEvent) {
+  if event.ctrl { return }
+  event.prevent_default()
+  @wheel_degrees += event.dy / 25.0
+  whole = @wheel_degrees.trunc().to_int_clamped(-360, 360)
+  @wheel_degrees -= @wheel_degrees.trunc()
+  if whole != 0 { play.nudge(play.setting.nudged(spin: whole)) }
 }
 
 fn follow_size(canvas: HTMLCanvasElement) {
@@ -87,6 +99,7 @@ pub view Stage() {
       on.pointerdown={pick_up(event)}
       on.pointermove={drag(event)}
       on.pointerup={if is_holding(event) { play.finish_move() }}
+      on.wheel={spin_by_wheel(event)}
       on.pointercancel={if is_holding(event) { play.cancel_move() }}
     ></canvas>
   </div>

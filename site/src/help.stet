@@ -1,0 +1,38 @@
+// The dialog that explains the game.
+import icons { Icon }
+import widgets/dialog
+import widgets/shortcuts
+import ./keys
+import ./rules/brightness { pass_mark }
+
+pub view Help(on.close) {
+  <dialog.Dialog class="help" aria-label="How to play" on.close={on.close()}>
+    <header class="row">
+      <h2>"How to play"</h2>
+      <button class="ghost icon end" aria-label="Close" on.click={on.close()}>
+        <Icon name={icons.x}/>
+      </button>
+    </header>
+    <div class="help-columns">
+      <div>
+        <p>
+          "You're at the window, with the sun behind you. Each shard on the sill throws a patch of it on the wall."
+        </p>
+        <p><strong>"Aim"</strong>" by dragging a patch, or the shard that throws it."</p>
+        <p>
+          <strong>"Spin"</strong>
+          " by dragging the knob on its ring, or with the mouse wheel. A patch that's nearly right slips into place."
+        </p>
+        <p>
+          <strong>"Fill the picture."</strong>
+          " Its paler parts need patches to overlap. Light that spills inside the frame counts against you, and {pass_mark}% wins."
+        </p>
+        <p>
+          <strong>"Mind the clock."</strong>
+          " Each picture is judged at its own hour. Where there are two, one setting of the mirrors has to make both."
+        </p>
+      </div>
+      <shortcuts.Sheet commands={keys.commands}/>
+    </div>
+  </dialog.Dialog>
+}

@@ -1,0 +1,126 @@
+import test_tabs { BrowserTab, css, wait }
+import ./player {
+  camera_of, fresh, is_lit, matches, open_level, open_page, place, point_to, room, time_shown,
+}
+import ../rules/mirror { Setting }
+import ../rules/space { point }
+
+with test_tabs
+
+fn readings(tab: BrowserTab) -> List<Text> { tab.texts(css(".reading")) }
+
+fn set_dials(tab: BrowserTab, setting: Setting) {
+  tab.type("Tilt", "{setting.tilt / 10 * 10}")
+  tab.type("Lean", "{setting.lean / 10 * 10}")
+  tab.type("Spin", "{setting.spin}")
+}
+
+test "the dials show and set the selected shard, and no other" {
+  tab = open_level("Sailboat")
+  first = readings(tab)
+  tab.click("Shard 2")
+  set_dials(tab, Setting { tilt: -1230, lean: 450, spin: 77 })
+  expect readings(tab) == ["-12.3°", "4.5°", "77°"]
+  tab.click("Shard 1")
+  expect readings(tab) == first
+}
+
+test "the dials alone can win a level" {
+  tab = open_page()
+  set_dials(tab, fresh("Kite").puzzle.solution[0])
+  wait(500ms)
+  expect matches(tab) == ["100%"] and tab.is_visible("Shard 1, in place")
+}
+
+// The kite starts at -39,3 and 50 degrees past its spin. Its middle belongs at about 0,2.
+test "the keys alone can win a level, and can then move the shard out again" {
+  tab = open_page()
+  for _ in 0..39 { tab.press("right") }
+  tab.press("down")
+  for _ in 0..17 { tab.press("q") }
+  wait(500ms)
+  expect matches(tab) == ["100%"]
+  tab.press("up")
+  wait(500ms)
+  expect matches(tab) != ["100%"] and tab.is_visible("Shard 1")
+  tab.press("down")
+  wait(500ms)
+  expect matches(tab) == ["100%"]
+}
+
+test "the arrow keys move a slider that has the focus, and not the patch" {
+  tab = open_page()
+  set_dials(tab, Setting { tilt: -1000, lean: 0, spin: 10 })
+  tab.press_in("Spin", "right")
+  expect readings(tab) == ["-10.0°", "0.0°", "11°"]
+}
+
+test "the wheel spins the shard, even in small turns" {
+  tab = open_page()
+  tab.type("Spin", "358")
+  for _ in 0..10 { tab.scroll_by(room(), 0.0, 12.5) }
+  expect readings(tab)[2] == "3°"
+}
+
+test "Undo takes back a burst of keys as one move, and takes back starting over" {
+  tab = open_page()
+  start = readings(tab)
+  expect tab.is_disabled("Undo")
+  for _ in 0..3 { tab.press("e") }
+  wait(500ms)
+  tab.click("Undo")
+  expect readings(tab) == start and tab.is_disabled("Undo")
+
+  place(tab, fresh("Kite"), 0)
+  tab.type("Time of day", "50400")
+  tab.click("Start over")
+  expect readings(tab) == start and time_shown(tab) == "11:00"
+  tab.click("Undo")
+  tab.reload()
+  expect matches(tab) == ["100%"]
+}
+
+test "Undo doesn't reach back into another level" {
+  tab = open_page()
+  place(tab, fresh("Kite"), 0)
+  expect tab.is_enabled("Undo")
+  tab.click("Next level")
+  expect tab.is_disabled("Undo")
+}
+
+test "Escape or Undo drops a drag, and the pointer then holds nothing" {
+  tab = open_page()
+  start = readings(tab)
+  point_to(tab, camera_of(tab).from_wall(point(-39.0, 3.0)))
+  tab.pointer_down()
+  point_to(tab, camera_of(tab).origin)
+  expect is_lit(tab, point(0.0, 0.0))
+  tab.press(each("escape", "ctrl+z"))
+  point_to(tab, camera_of(tab).origin + 30.0)
+  tab.pointer_up()
+  expect readings(tab) == start and tab.is_disabled("Undo")
+}
+
+test "choosing another shard in the middle of a drag leaves that one alone" {
+  (tab, game) = (open_level("Sailboat"), fresh("Sailboat"))
+  tab.click("Shard 2")
+  second = readings(tab)
+  stand = camera_of(tab).from_sill(game.puzzle.shards[0].pivot)
+  point_to(tab, stand)
+  tab.pointer_down()
+  point_to(tab, stand - 30.0)
+  tab.press("n")
+  point_to(tab, stand - 60.0)
+  tab.pointer_up()
+  expect readings(tab) == second
+}
+
+test "the help lists the keys, which do nothing while it's open" {
+  tab = open_page()
+  start = readings(tab)
+  tab.click("How to play")
+  expect tab.is_visible("Spin clockwise")
+  tab.press("e")
+  tab.press("escape")
+  expect not tab.is_visible("Spin clockwise") and readings(tab) == start
+}

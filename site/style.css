@@ -51,7 +51,7 @@ input[type="range"] { width: 100%; }
 /* The notch in the bar is the pass mark. */
 .bar { position: relative; grid-column: 1 / -1; height: 5px; border-radius: 3px; background: #0e0f19; }
 .bar span { display: block; height: 100%; border-radius: inherit; background: #b98340; }
-.bar::after { content: ""; position: absolute; inset: -2px auto -2px 95%; width: 1px; background: #8d8fa8; }
+.bar::after { content: ""; position: absolute; inset: -2px auto -2px 98%; width: 1px; background: #8d8fa8; }
 .made .bar span { background: var(--gold); }
 
 .clock { display: grid; gap: 0.5rem; }
@@ -62,13 +62,13 @@ input[type="range"] { width: 100%; }
 .level { display: grid; gap: 0.75rem; }
 .level hgroup { display: grid; gap: 0; margin: 0; }
 .level hgroup p { font-size: 0.75rem; letter-spacing: 0.08em; text-transform: uppercase; color: var(--muted-foreground); }
-.level h2 { margin: 0; font-size: 1.9rem; font-weight: 500; line-height: 1.15; }
+.level h2 { margin: 0; font-family: var(--font-heading); font-size: 1.9rem; font-weight: 500; line-height: 1.15; }
 .note, .victory p { font-size: 0.9rem; line-height: 1.45; color: #c3c4d4; }
 .victory { display: grid; gap: 0.6rem; }
 .victory strong { color: var(--gold); }
 
 dialog { background: #1b1c2c; }
-dialog h2 { margin: 0; font-size: 1.5rem; font-weight: 500; }
+dialog h2 { margin: 0; font-family: var(--font-heading); font-size: 1.5rem; font-weight: 500; }
 dialog header p { margin: 0; }
 dialog.gallery { width: min(46rem, 94vw); max-width: none; }
 .tiles { display: grid; grid-template-columns: repeat(auto-fill, minmax(8.75rem, 1fr)); gap: 0.75rem; }
@@ -109,3 +109,18 @@ dialog.help { width: min(44rem, 94vw); max-width: none; }
 .help-columns { display: grid; grid-template-columns: repeat(auto-fit, minmax(16rem, 1fr)); gap: 1rem 2rem; font-size: 0.9rem; }
 .help-columns p { margin: 0 0 0.8rem; color: #c3c4d4; }
 .help-columns strong { color: var(--gold); }
+
+/* A notice floats over the top of the wall, and only its button takes the pointer. */
+.notice { position: absolute; inset: 0.4rem 0.5rem auto; display: flex; justify-content: center; pointer-events: none; }
+.notice p {
+  display: flex;
+  align-items: center;
+  gap: 0.75rem;
+  margin: 0;
+  padding: 0.3rem 0.9rem;
+  font-size: 0.875rem;
+  background: rgb(14 15 25 / 0.88);
+  border: 1px solid #4a4538;
+  border-radius: 1.1rem;
+}
+.notice button { flex: none; color: var(--gold); pointer-events: auto; }

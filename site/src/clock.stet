@@ -7,6 +7,8 @@ pub var time: Time = sun.noon
 // Where the clock is being wound to, if it is.
 var destination: Time? = none
 
+pub live is_moving = run.running or wind_to.running
+
 // Runs on until it comes round to one of `stops`.
 pub action run(stops: List<Time>) {
   restart if running

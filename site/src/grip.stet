@@ -36,21 +36,19 @@ pub data Grip { shard: Int, hold: Hold }
 // The game as the player sees it just now.
 pub data Sight { game: Game, time: Time, camera: Camera }
 
-// `reach` is how many pixels a press may miss a handle by.
-pub fn Sight.grip_at(self, pixel: Point, selected: Int, reach: F64) -> Grip? {
-  ring = ring_of(@game.mirrors()[selected], @time)
-  if ring is some(it) and (@camera.from_wall(it.knob) - pixel).length() <= reach {
-    return @spin_grip(selected, pixel)
-  }
-
+// `ringed` is the shard that has a ring, and `reach` is how many pixels a press may miss a handle
+// by.
+pub fn Sight.grip_at(self, pixel: Point, ringed: Int?, reach: F64) -> Grip? {
+  ring = if ringed is some(shard) { ring_of(@game.mirrors()[shard], @time) } else { none }
+  if ring is some(it) and @is_within(pixel, it.knob, reach) { return @spin_grip(try ringed, pixel) }
   if @patch_at(pixel) is some(shard) { return @aim_grip(shard, pixel) }
   if @shard_at(pixel, reach) is some(shard) { return @sill_grip(shard, pixel) }
-  rim = (try ring).outline.corners
-  if rim.any(it => (@camera.from_wall(it) - pixel).length() <= reach * 0.7) {
-    return @spin_grip(selected, pixel)
-  }
+  is_on_rim = (try ring).outline.corners.any(spot => @is_within(pixel, spot, reach * 0.7))
+  if is_on_rim { @spin_grip(try ringed, pixel) } else { none }
+}
 
-  none
+fn Sight.is_within(self, pixel: Point, spot: Point, reach: F64) -> Bool {
+  (@camera.from_wall(spot) - pixel).length() <= reach
 }
 
 // Where patches overlap it's the smallest, which couldn't be picked up otherwise.

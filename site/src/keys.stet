@@ -4,7 +4,14 @@ import ./play
 import ./rules/space { point }
 import ./stage
 
-pub type Deed = move(x: F64, y: F64) | spin(degrees: Int) | next_shard | clock | undo | cancel
+pub type Deed =
+  | move(x: F64, y: F64)
+  | spin(degrees: Int)
+  | next_shard
+  | hint
+  | clock
+  | undo
+  | cancel
 
 fn command(id: Deed, label: Str, keys: shortcuts.Keys) -> Command<Deed> {
   Command { id, label, keys }
@@ -18,6 +25,7 @@ pub const commands: List<Command<Deed>> = [
   command(:spin(-3), "Spin counterclockwise", "q"),
   command(:spin(3), "Spin clockwise", "e"),
   command(:next_shard, "Next shard", "n"),
+  command(:hint, "Hint", "h"),
   command(:clock, "Run or stop the clock", "p"),
   command(:undo, "Undo", "mod+z"),
   command(:cancel, "Drop a drag", "escape"),
@@ -35,6 +43,7 @@ pub fn press(event: KeyEvent) {
     }
     :spin(degrees) => play.nudge(play.setting.nudged(spin: degrees))
     :next_shard => play.select((play.selected + 1) % play.game.settings.size)
+    :hint => if not play.is_won { play.hint() }
     :clock => play.toggle_clock()
     :undo => play.take_back()
     :cancel => play.cancel_move()

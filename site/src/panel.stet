@@ -121,6 +121,9 @@ pub view ShardControls() {
       />
     </Dial>
     <div class="row">
+      <button class="small" disabled={play.is_won} on.click={play.hint()}>
+        <Icon name={icons.lightbulb}/>"Hint"
+      </button>
       <button class="small" disabled={not play.can_undo} on.click={play.take_back()}>
         <Icon name={icons.undo_2}/>"Undo"
       </button>

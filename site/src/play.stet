@@ -13,6 +13,9 @@ pub var level_number = last_played()
 pub var game = resume(last_played())
 pub var selected = 0
 
+// Whether the selected shard's place is outlined on the wall.
+pub var shows_hint = false
+
 // What the pointer is holding, which is always the selected shard.
 pub var held: Grip? = none
 
@@ -28,6 +31,9 @@ pub live matches = @game.matches()
 pub live is_won = @move is none and game.is_won(@matches)
 pub live setting = @game.settings[@selected]
 pub live can_undo = @history.can_undo() or @move is not none
+
+// A shard that's in place has no ring, which would only clutter the picture.
+pub live has_ring = not @game.is_home(@selected)
 pub live patches = @game.patches(clock.time)
 
 // The number of the picture whose hour the clock is nearest to.
@@ -50,6 +56,7 @@ pub fn open(number: Int) {
   @level_number = number
   @game = resume(number)
   @selected = 0
+  @shows_hint = false
   @history.clear()
   clock.set(game.opening_time(@game.puzzle))
   saves.note_visit(@level.title)
@@ -57,7 +64,9 @@ pub fn open(number: Int) {
 
 pub fn select(shard: Int) {
   finish_move()
-  if 0 <= shard < @game.settings.size { @selected = shard }
+  if shard == @selected or not (0 <= shard < @game.settings.size) { return }
+  @selected = shard
+  @shows_hint = false
 }
 
 pub fn grab(grip: Grip) {
@@ -89,7 +98,8 @@ pub fn finish_move() {
   made = @move.take() else return
 
   // A nudge away from a shard's place mustn't be pulled back, or the keys could never free it.
-  if was_dragged or @game.gap_of(@selected) < made.gap { _ = @game.settle(@selected) }
+  may_settle = was_dragged or @game.gap_of(@selected) < made.gap
+  if may_settle and @game.settle(@selected) { @shows_hint = false }
   if @game.settings != made.before { @history.record(made.before) }
   save()
 }
@@ -118,6 +128,17 @@ pub fn start_over() {
   if @game.settings != before { @history.record(before) }
   clock.set(game.opening_time(@game.puzzle))
   save()
+}
+
+// Outlines the place of the selected shard or, if that's in place, of the next one that isn't.
+pub fn hint() {
+  finish_move()
+  count = @game.settings.size
+  in_turn = List.filled_by(count, i => (@selected + i) % count)
+  select(in_turn.first_where(shard => not @game.is_home(shard)) else return)
+  home = @game.home_of(@selected) else return
+  @shows_hint = true
+  if home.time != clock.time { clock.wind_to(home.time) }
 }
 
 pub fn set_clock(time: Time) {

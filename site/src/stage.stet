@@ -3,6 +3,7 @@ import browser
 import ./camera { Camera }
 import ./clock
 import ./grip { Sight }
+import ./notice { Notice }
 import ./paint/scene { Scene }
 import ./paint/wall { Guide }
 import ./play
@@ -29,9 +30,23 @@ live room = Scene {
   mirrors: play.game.mirrors(),
   patches: play.patches,
   selected: play.selected,
+  has_ring: play.has_ring and not clock.is_moving,
+  are_home: List.filled_by(play.game.settings.size, shard => play.game.is_home(shard)),
+  hint: @hint,
   guide: play.nearest.map(i => @guides[i]) else Guide {},
-  guide_strength: if @closeness == 1.0 { 1.0 } else { @closeness * 0.5 },
+  guide_strength: if play.is_won {
+    0.0
+  } else if @closeness == 1.0 {
+    1.0
+  } else {
+    @closeness * 0.5
+  },
   warmth: F64(play.nearest.map(i => play.matches[i]) else 60) / 100.0 * @closeness,
+}
+
+live hint = match play.game.home_of(play.selected) {
+  some(home) if play.shows_hint and home.time == clock.time => some(home.patch.whole)
+  else => none
 }
 
 // This is 1 at a picture's hour, and falls to 0 in the 40 minutes on either side.
@@ -43,7 +58,8 @@ live closeness = match play.nearest {
 pub fn sight() -> Sight { Sight { game: play.game, time: clock.time, camera: @lens } }
 
 fn grip_under(event: PointerEvent) -> grip.Grip? {
-  sight().grip_at(point(event.x, event.y), play.selected, if event.touch { 24.0 } else { 16.0 })
+  ringed: Int? = if play.has_ring { play.selected } else { none }
+  sight().grip_at(point(event.x, event.y), ringed, if event.touch { 24.0 } else { 16.0 })
 }
 
 // A second finger is ignored while the first holds something.
@@ -102,5 +118,6 @@ pub view Stage() {
       on.wheel={spin_by_wheel(event)}
       on.pointercancel={if is_holding(event) { play.cancel_move() }}
     ></canvas>
+    <Notice/>
   </div>
 }

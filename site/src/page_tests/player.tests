@@ -41,11 +41,14 @@ pub fn matches(tab: BrowserTab) -> List<Text> { tab.texts(css(".match")) }
 
 pub fn time_shown(tab: BrowserTab) -> Text { tab.texts(css("time")).join("") }
 
-pub fn is_lit(tab: BrowserTab, spot: Point) -> Bool {
-  wait(50ms)
+// The red, green and blue of a spot on the wall.
+pub fn color_at(tab: BrowserTab, spot: Point) -> (Int, Int, Int) {
   pixel = camera_of(tab).from_wall(spot)
-  tab.color_at(room(), pixel.x, pixel.y).r > 200
+  color = tab.color_at(room(), pixel.x, pixel.y)
+  (color.r, color.g, color.b)
 }
+
+pub fn is_lit(tab: BrowserTab, spot: Point) -> Bool { color_at(tab, spot).0 > 200 }
 
 pub fn point_to(tab: BrowserTab, pixel: Point) { tab.point_at(room(), pixel.x, pixel.y) }
 

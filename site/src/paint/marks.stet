@@ -5,7 +5,7 @@ import ./strokes { Pen, discs, fill, outline, stroke }
 import ../camera { Camera }
 import ../grip { Ring }
 import ../rules/polygon { Polygon }
-import ../rules/space { point }
+import ../rules/space { Point, point }
 
 const ink = "#2a1c14"
 const cream = "#fff3c4"
@@ -33,4 +33,19 @@ pub fn draw_selection(pen: Pen, camera: Camera, patch: Polygon, ring: Ring) {
     [Polygon([point(1.5, -9.0), point(6.5, -3.5), point(-0.5, -1.8)].map(it => it + knob))],
     ink,
   )
+}
+
+pub fn draw_hint(pen: Pen, camera: Camera, place: Polygon) {
+  outline_on_wall(pen, camera, place)
+  stroke(pen, "rgb(10 20 30 / 0.6)", 5.0)
+  stroke(pen, "rgb(110 230 255)", 3.0)
+}
+
+pub fn draw_number(pen: Pen, at: Point, number: Int, is_home: Bool) {
+  discs(pen, [at], 9.0, ink)
+  if is_home { discs(pen, [at], 8.0, "#ffd470") }
+  pen.font = "600 11px system-ui, sans-serif"
+  pen.text_align = :center
+  pen.fill_style = if is_home { ink } else { cream }
+  pen.fill_text("{number}", at.x, at.y + 4.0)
 }

@@ -8,6 +8,7 @@ import ./windowsill
 import ../camera { Camera }
 import ../grip
 import ../rules/light { Mirror, Patch }
+import ../rules/polygon { Polygon }
 import ../rules/sun { Time }
 
 // All that a painting of the room depends on. The strength and the warmth run from 0 to 1.
@@ -16,6 +17,9 @@ pub data Scene {
   mirrors: List<Mirror>,
   patches: List<Patch?>,
   selected: Int,
+  has_ring: Bool,
+  are_home: List<Bool>,
+  hint: Polygon?,
   guide: Guide,
   guide_strength: F64,
   warmth: F64,
@@ -44,6 +48,12 @@ pub fn paint(canvas: HTMLCanvasElement, camera: Camera, scene: Scene) {
 }
 
 fn draw_marks(pen: Pen, camera: Camera, scene: Scene) {
+  for i, glass in scene.mirrors {
+    marks.draw_number(pen, windowsill.tag_of(camera, glass), i + 1, scene.are_home[i])
+  }
+
+  if scene.hint is some(place) { marks.draw_hint(pen, camera, place) }
+  if not scene.has_ring { return }
   patch = scene.patches[scene.selected] else return
   ring = grip.ring_of(scene.mirrors[scene.selected], scene.time) else return
   marks.draw_selection(pen, camera, patch.whole, ring)
@@ -52,15 +62,17 @@ fn draw_marks(pen: Pen, camera: Camera, scene: Scene) {
 fn draw_beams(pen: Pen, camera: Camera, scene: Scene) {
   for i, found in scene.patches {
     patch = found else continue
-    strength = if i == scene.selected { 1.0 } else { 0.5 }
+
+    // A beam fades as it sinks behind the desk.
+    height = ((patch.whole.center().y + 70.0) / 35.0).clamp(0.0, 1.0)
+    strength = height * if i == scene.selected { 1.0 } else { 0.5 }
     windowsill.draw_beam(pen, camera, scene.mirrors[i], patch, strength)
   }
 }
 
 fn draw_shards(pen: Pen, camera: Camera, scene: Scene) {
-  for i in List
-      .filled_by(scene.mirrors.size, i => i)
-      .sorted_by(i => scene.mirrors[i].face.pivot.z) {
+  shards = List.filled_by(scene.mirrors.size, i => i)
+  for i in shards.sorted_by(i => scene.mirrors[i].face.pivot.z) {
     windowsill.draw_stand(pen, camera, scene.mirrors[i])
     windowsill.draw_glass(pen, camera, scene.mirrors[i], i == scene.selected)
   }

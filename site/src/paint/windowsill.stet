@@ -68,6 +68,11 @@ fn foot_of(camera: Camera, mirror: Mirror) -> Point {
   camera.from_sill(vector(mirror.face.pivot.x, sill.top, mirror.face.pivot.z))
 }
 
+// Where a shard's number goes, just in front of its stand.
+pub fn tag_of(camera: Camera, mirror: Mirror) -> Point {
+  foot_of(camera, mirror) + point(0.0, camera.sill_scale * 3.6)
+}
+
 pub fn draw_stand(pen: Pen, camera: Camera, mirror: Mirror) {
   (foot, size) = (foot_of(camera, mirror), camera.sill_scale)
   pen.begin_path()

@@ -12,7 +12,7 @@ const rows = frame_height * 2
 pub const spot_count = columns * rows
 
 // A picture is made once it matches by this many percent.
-pub const pass_mark = 95
+pub const pass_mark = 98
 
 pub fn frame() -> Polygon {
   (right, top) = (F64(frame_width) / 2.0, F64(frame_height) / 2.0)
@@ -56,8 +56,8 @@ pub fn match_percent(lit: [Size], target: [Size]) -> Int {
   claim (result == 100) == (lit == target)
 
   // A wall that's plainly wrong never passes, and one that's very nearly right always does.
-  claim if result >= pass_mark { wrong * 19 <= wanted }
-  claim if wrong * 20 <= wanted { result >= pass_mark }
+  claim if result >= pass_mark { wrong * 49 <= wanted }
+  claim if wrong * 50 <= wanted { result >= pass_mark }
 
   var shared = 0, either = 0
   for i in 0..lit.size {

@@ -3,7 +3,7 @@ import ./polygon { rectangle }
 
 fn patch(left: F64, bottom: F64, right: F64, top: F64) -> Patch {
   whole = rectangle(left, bottom, right, top)
-  Patch { whole, pieces: [whole], is_blocked: false }
+  Patch { whole, pieces: [whole], blocker: none }
 }
 
 fn score(lit: [Patch], target: [Patch]) -> Int { match_percent(measure(lit), measure(target)) }

@@ -57,7 +57,7 @@ pub fn Game.mirrors(self) -> List<Mirror> {
 pub fn Game.matches(self) -> List<Int> { @puzzle.matches(@settings) }
 
 pub fn is_won(matches: [Int]) -> Bool {
-  claim result == (matches.size > 0 and every percent in matches { percent >= 95 })
+  claim result == (matches.size > 0 and every percent in matches { percent >= 98 })
 
   not matches.is_empty() and matches.all(percent => percent >= pass_mark)
 }

@@ -8,7 +8,7 @@ test "every level starts far from solved, with each patch whole and beside the f
   expect game.matches().all(percent => percent < 15)
   for i, found in game.patches(opening_time(game.puzzle)) {
     patch = found else panic("a shard starts with no patch")
-    expect not patch.is_blocked and not game.is_home(i)
+    expect not patch.is_blocked() and not game.is_home(i)
     expect patch.whole.center().x.abs().is_near(39.0, 0.1)
       and (patch.whole.center().y - 3.0).abs() < 16.0
   }
@@ -51,4 +51,15 @@ test "settings for another number of shards aren't restored" {
   var game = level(1)
   game.restore([Setting {}])
   expect game.settings == level(1).settings
+}
+
+test "no level is won with a shard that's plainly spun the wrong way" {
+  var game = level(each(0..levels.all.size))
+  for i, right in copy game.puzzle.solution {
+    for turn in 30..360 by 30 {
+      game.restore(copy game.puzzle.solution)
+      game.set(i, right.nudged(spin: turn))
+      expect game.gap_of(i) <= 2.0 * settling_gap or not is_won(game.matches())
+    }
+  }
 }

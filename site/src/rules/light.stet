@@ -15,8 +15,11 @@ pub fn Mirror.new(shard: Shard, setting: Setting) -> Mirror {
 pub fn Mirror.corners(self) -> List<Vector> { @outline.corners.map(it => @face.place(it)) }
 
 // `whole` is what the shard would throw if it stood alone. `pieces` are the parts of that which
-// reach the wall, and they don't overlap.
-pub data Patch { whole: Polygon, pieces: List<Polygon>, is_blocked: Bool }
+// reach the wall, and they don't overlap. If any is missing, `blocker` is a shard that's in the
+// way.
+pub data Patch { whole: Polygon, pieces: List<Polygon>, blocker: Int? }
+
+pub fn Patch.is_blocked(self) -> Bool { @blocker is not none }
 
 pub fn Patch.covers(self, spot: Point) -> Bool { @pieces.any(piece => piece.contains(spot)) }
 
@@ -31,7 +34,7 @@ pub fn cast(shards: [Shard], settings: [Setting], time: Time) -> List<Patch?> {
 fn patch_of(mirrors: [Mirror], index: Int, sunlight: Vector) -> Patch? {
   (face, outline) = (mirrors[index].face, mirrors[index].outline)
   beam = try face.beam(sunlight)
-  var lit: List<Polygon> = [outline], is_blocked = false
+  var lit: List<Polygon> = [outline], blocker: Int? = none
   for i, other in mirrors {
     if i == index { continue }
 
@@ -40,12 +43,12 @@ fn patch_of(mirrors: [Mirror], index: Int, sunlight: Vector) -> Patch? {
       shadow = shadow_on(face, other, direction)
       if outline.overlap(shadow) is none { continue }
       lit = lit.flat_map(piece => piece.without(shadow))
-      is_blocked = true
+      blocker = i
     }
   }
 
   pieces = lit.map(piece => throw(face, piece, beam))
-  Patch { whole: throw(face, outline, beam), pieces, is_blocked }
+  Patch { whole: throw(face, outline, beam), pieces, blocker }
 }
 
 // The part of a mirror's plane that `other` hides, when it's seen along `direction`.

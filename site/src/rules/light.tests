@@ -24,8 +24,8 @@ test "a shard in the way of half the sunlight, or half the beam, halves the patc
   step = space.heading(55.0) * 20.0
   shards = [square_at(0.0, -60.0, 80.0), square_at(5.0, step.y - 60.0, 80.0 + side * step.x)]
   [lower, upper] = cast(shards, [Setting {}, Setting {}], sun.noon) else panic("not two patches")
-  expect lower?.is_blocked == true and lit_area(lower).is_near(area_at_noon / 2.0, 1e-3)
-  expect upper?.is_blocked == false and lit_area(upper).is_near(area_at_noon, 1e-3)
+  expect lower?.blocker == 1 and lit_area(lower).is_near(area_at_noon / 2.0, 1e-3)
+  expect upper?.is_blocked() == false and lit_area(upper).is_near(area_at_noon, 1e-3)
 }
 
 test "each patch is lit just where single rays say, on a crowded sill" (seed: u32, time: Time) {
@@ -46,7 +46,7 @@ test "each patch is lit just where single rays say, on a crowded sill" (seed: u3
       spot = patch.whole.center() + point(rng.float() - 0.5, rng.float() - 0.5) * 20.0
       is_lit = tracer.is_lit_by(i, shards, settings, time, spot)
       expect patch.covers(spot) == is_lit
-      expect patch.is_blocked or patch.whole.contains(spot) == is_lit
+      expect patch.is_blocked() or patch.whole.contains(spot) == is_lit
     }
   }
 }

@@ -28,7 +28,7 @@ pub type Puzzle {
   // In the solution, no shard blocks another.
   claim every picture in @pictures {
     every patch in light.thrown(light.cast(@shards, @solution, picture.time)) {
-      not patch.is_blocked
+      not patch.is_blocked()
     }
   }
 
@@ -38,7 +38,7 @@ pub fn Puzzle.new(shards: [Shard], solution: [Setting], requests: [Request]) -> 
   var pictures = List<Picture>()
   for request in requests {
     patches = light.thrown(light.cast(shards, solution, request.time))
-    if patches.any(patch => patch.is_blocked) { fail Flaw.blocked }
+    if patches.any(patch => patch.is_blocked()) { fail Flaw.blocked }
     target = wall_at(shards, solution, request.time)
     if not target.any(level => level > 0) { fail Flaw.dark }
     pictures.push(Picture { name: request.name, time: request.time, target })

@@ -1,0 +1,75 @@
+// These read the canvas and the match back, and compare them with answers found in another way.
+import json
+import test_tabs { BrowserTab, open_blank_tab, wait }
+import ./player { color_at, fresh, matches }
+import ../rules/game { Game }
+import ../rules/space { Point, point }
+import ../rules/sun { Time }
+import ../rules/tracer
+
+with test_tabs
+
+// The colors of the wall under one to five patches.
+const light_colors = [
+  (237, 168, 96), (254, 222, 137), (255, 242, 168), (255, 250, 191), (255, 253, 207),
+]
+
+fn open_saved(title: Str, game: Game) -> BrowserTab {
+  tab = open_blank_tab()
+  tab.resize(1280, 800)
+  record = "\{\"{title}\":\{\"settings\":{json.encode(game.settings)}}}"
+  tab.store(:local, "sunlight", "\{\"last_played\":\"{title}\",\"records\":{record}}")
+  tab.visit("/")
+  wait(50ms)
+  tab
+}
+
+fn solved(title: Str) -> Game {
+  var game = fresh(title)
+  game.restore(copy game.puzzle.solution)
+  game
+}
+
+// It's none near the edge of a patch, where a pixel is a blend. A pixel is about 0.12 across.
+fn traced(game: Game, time: Time, spot: Point) -> Int? {
+  around = List.filled_by(225, i => spot + point(F64(i % 15 - 7), F64(i / 15 - 7)) * 0.03)
+  levels = around.map(it => tracer.brightness_at(game.puzzle.shards, game.settings, time, it))
+  if levels.all(level => level == levels[0]) { levels[0] } else { none }
+}
+
+test "the color of the wall is the number of patches that rays find there" {
+  time = each(sun.at(10, 0), sun.at(10, 20))
+  game = solved("Lotus")
+  tab = open_saved("Lotus", game)
+  tab.type("Time of day", "{time}")
+  var seen = Set<Int>()
+  for spot in [point(0.0, -11.8), point(0.0, -10.0)]
+      + List.filled_by(90, i => point(F64(i % 9 - 4) * 4.1, F64(i / 9) * 3.7 - 18.0)) {
+    level = traced(game, time, spot) else continue
+    seen.add(level)
+    color = color_at(tab, spot)
+    if level == 0 { expect color.0 < 100 } else { expect color == light_colors[level - 1] }
+  }
+
+  expect seen.has(0) and seen.has(1) and seen.has(2)
+}
+
+test "the target is paler where it wants two patches" {
+  tab = open_saved("Candle", fresh("Candle"))
+  (wall, flame, core) = (
+    color_at(tab, point(15.0, 15.0)),
+    color_at(tab, point(-1.0, 18.0)),
+    color_at(tab, point(0.0, 7.0)),
+  )
+  expect wall.2 + 25 < flame.2 and flame.2 + 25 < core.2
+}
+
+// The hull covers 224 square centimeters, the mainsail 224 and the jib 154. So without the jib
+// there are 448 of 602, and without either of the others 378.
+test "the match is the share of the picture that's lit" {
+  var game = solved("Sailboat")
+  shard = each(0..3)
+  is_jib = (game.home_of(shard)?.patch.whole.area() else 0.0) < 200.0
+  game.aim(shard, point(0.0, 60.0), sun.at(10, 30))
+  expect matches(open_saved("Sailboat", game)) == [if is_jib { "74%" } else { "62%" }]
+}

@@ -27,6 +27,8 @@ aside {
 }
 aside > *, aside p { margin: 0; flex: none; }
 aside > section { padding-top: 1rem; border-top: 1px solid #2a2b3d; }
+aside > header.row { --gap: 0.2rem; }
+aside > header button[aria-pressed] { color: inherit; background: none; }
 h1 { font-size: 1.15rem; font-weight: 500; font-style: italic; letter-spacing: 0; color: var(--gold); }
 input[type="range"] { width: 100%; }
 
@@ -64,6 +66,9 @@ input[type="range"] { width: 100%; }
 .level hgroup p { font-size: 0.75rem; letter-spacing: 0.08em; text-transform: uppercase; color: var(--muted-foreground); }
 .level h2 { margin: 0; font-family: var(--font-heading); font-size: 1.9rem; font-weight: 500; line-height: 1.15; }
 .note, .victory p { font-size: 0.9rem; line-height: 1.45; color: #c3c4d4; }
+
+/* A note and a win take the same room, so that the controls below them stay still. */
+.message { min-height: 5.25rem; }
 .victory { display: grid; gap: 0.6rem; }
 .victory strong { color: var(--gold); }
 

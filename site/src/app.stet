@@ -5,6 +5,7 @@ import ./keys
 import ./panel
 import ./play
 import ./rules/levels
+import ./saves
 import ./stage { Stage }
 
 view Page() {
@@ -16,7 +17,15 @@ view Page() {
     <aside>
       <header class="row">
         <h1>"Sunlight for the Desk"</h1>
-        <button class="ghost icon small end" aria-label="How to play" on.click={@shows_help = true}>
+        <button
+          class="ghost icon small end"
+          aria-label="Sound"
+          aria-pressed={not saves.is_muted}
+          on.click={saves.toggle_sound()}
+        >
+          <Icon name={if saves.is_muted { icons.volume_x } else { icons.volume_2 }}/>
+        </button>
+        <button class="ghost icon small" aria-label="How to play" on.click={@shows_help = true}>
           <Icon name={icons.circle_question_mark}/>
         </button>
       </header>
@@ -30,7 +39,7 @@ view Page() {
             <Icon name={icons.layout_grid}/>"Levels"
           </button>
         </div>
-        <div aria-live="polite">
+        <div class="message" aria-live="polite">
           if play.is_won { <panel.Victory/> } else { <p class="note">{play.level.note}</p> }
         </div>
         <panel.Pictures/>

@@ -1,5 +1,6 @@
 // The game that's on the sill, and the move that's being made in it.
 import extra/undo
+import ./cheer
 import ./clock
 import ./grip { Grip }
 import ./rules/cutting
@@ -27,6 +28,8 @@ var move: Move? = none
 var history = undo.History<List<Setting>>.new()
 
 pub live level = levels.all[@level_number]
+pub live puzzle = @game.puzzle
+pub live are_home = List.filled_by(@game.settings.size, shard => @game.is_home(shard))
 pub live matches = @game.matches()
 pub live is_won = @move is none and game.is_won(@matches)
 pub live setting = @game.settings[@selected]
@@ -58,6 +61,7 @@ pub fn open(number: Int) {
   @selected = 0
   @shows_hint = false
   @history.clear()
+  cheer.stop()
   clock.set(game.opening_time(@game.puzzle))
   saves.note_visit(@level.title)
 }
@@ -66,6 +70,7 @@ pub fn select(shard: Int) {
   finish_move()
   if shard == @selected or not (0 <= shard < @game.settings.size) { return }
   @selected = shard
+  cheer.end_glint()
   @shows_hint = false
 }
 
@@ -100,7 +105,10 @@ pub fn finish_move() {
   // A nudge away from a shard's place mustn't be pulled back, or the keys could never free it.
   may_settle = was_dragged or @game.gap_of(@selected) < made.gap
   if may_settle and @game.settle(@selected) { @shows_hint = false }
-  if @game.settings != made.before { @history.record(made.before) }
+  if @game.settings == made.before { return }
+  if @game.is_home(@selected) { cheer.settled(@are_home.count(it => it)) }
+  if @is_won and not game.is_won(@puzzle.matches(made.before)) { cheer.won() }
+  @history.record(made.before)
   save()
 }
 

@@ -7,12 +7,15 @@ import ./rules/mirror { Setting }
 data Record { settings: List<Setting> = [], is_won: Bool = false }
 Record is Json
 
-data Progress { last_played: Text = "", records: Map<Text, Record> = Map() }
+data Progress { last_played: Text = "", records: Map<Text, Record> = Map(), is_muted: Bool = false }
 Progress is Json
 
 live progress = storage.slot("sunlight", Progress {})
 
 pub live last_played = @progress.value.last_played
+pub live is_muted = @progress.value.is_muted
+
+pub fn toggle_sound() { @progress.change(it => it.is_muted = not it.is_muted) }
 
 pub fn settings_of(title: Str) -> List<Setting> {
   @progress.value.records.get(title)?.settings else []

@@ -1,6 +1,7 @@
 // The canvas that shows the room, and takes the pointer.
 import browser
 import ./camera { Camera }
+import ./cheer
 import ./clock
 import ./grip { Sight }
 import ./notice { Notice }
@@ -22,8 +23,8 @@ var is_over_handle = false
 // A trackpad turns the wheel by less than a degree at a time, so what's left over is kept.
 var wheel_degrees = 0.0
 
-live puzzle = play.game.puzzle
-live guides = @puzzle.pictures.map(picture => Guide(light.thrown(@puzzle.parts_of(picture))))
+live guides =
+  play.puzzle.pictures.map(picture => Guide(light.thrown(play.puzzle.parts_of(picture))))
 
 live room = Scene {
   time: clock.time,
@@ -31,8 +32,10 @@ live room = Scene {
   patches: play.patches,
   selected: play.selected,
   has_ring: play.has_ring and not clock.is_moving,
-  are_home: List.filled_by(play.game.settings.size, shard => play.game.is_home(shard)),
+  are_home: play.are_home,
   hint: @hint,
+  glint: cheer.glint,
+  shower: cheer.shower,
   guide: play.nearest.map(i => @guides[i]) else Guide {},
   guide_strength: if play.is_won {
     0.0
@@ -51,7 +54,7 @@ live hint = match play.game.home_of(play.selected) {
 
 // This is 1 at a picture's hour, and falls to 0 in the 40 minutes on either side.
 live closeness = match play.nearest {
-  some(i) => max(0.0, 1.0 - F64((@puzzle.pictures[i].time - clock.time).abs()) / 2400.0)
+  some(i) => max(0.0, 1.0 - F64((play.puzzle.pictures[i].time - clock.time).abs()) / 2400.0)
   none => 1.0
 }
 

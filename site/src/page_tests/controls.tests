@@ -124,3 +124,11 @@ test "the help lists the keys, which do nothing while it's open" {
   tab.press("escape")
   expect not tab.is_visible("Spin clockwise") and readings(tab) == start
 }
+
+test "the sound stays off after a reload" {
+  tab = open_page()
+  expect tab.attribute("Sound", "aria-pressed") == "true"
+  tab.click("Sound")
+  tab.reload()
+  expect tab.attribute("Sound", "aria-pressed") == "false"
+}

@@ -52,6 +52,7 @@ test "the color of the wall is the number of patches that rays find there" {
   }
 
   expect seen.has(0) and seen.has(1) and seen.has(2)
+  expect seen.has(3) == (time == sun.at(10, 20))
 }
 
 test "the target is paler where it wants two patches" {

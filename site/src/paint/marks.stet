@@ -1,11 +1,12 @@
 // What's drawn over the room to help the player. These are in pixels.
 import browser
 import math { pi }
+import random
 import ./strokes { Pen, discs, fill, outline, stroke }
 import ../camera { Camera }
 import ../grip { Ring }
 import ../rules/polygon { Polygon }
-import ../rules/space { Point, point }
+import ../rules/space { Point, heading, point }
 
 const ink = "#2a1c14"
 const cream = "#fff3c4"
@@ -48,4 +49,25 @@ pub fn draw_number(pen: Pen, at: Point, number: Int, is_home: Bool) {
   pen.text_align = :center
   pen.fill_style = if is_home { ink } else { cream }
   pen.fill_text("{number}", at.x, at.y + 4.0)
+}
+
+// An outline that swells out from a patch and fades.
+pub fn draw_glint(pen: Pen, camera: Camera, patch: Polygon, share: F64) {
+  center = patch.center()
+  outline_on_wall(pen, camera, Polygon(patch.corners.map(it => center.mix(it, 1.0 + share * 0.2))))
+  stroke(pen, "rgb(255 250 225 / {(1.0 - share).to_fixed(3)})", 1.0 + 4.0 * (1.0 - share))
+}
+
+// Specks of dust that drift out from the picture. The seed is fixed, so each keeps to its path.
+pub fn draw_shower(pen: Pen, camera: Camera, share: F64) {
+  var rng = random.new(1)
+  for _ in 0..140 {
+    way = heading(rng.float() * 360.0)
+    spot = way * (6.0 + rng.float() * 14.0 + share * rng.float() * 34.0)
+      - point(0.0, share * share * 6.0)
+    twinkle = 0.65 + 0.35 * (share * 25.0 + rng.float() * 6.0).sin()
+    opacity = min(share * 8.0, 1.0) * (1.0 - share * share) * twinkle
+    radius = (0.1 + rng.float() * 0.28) * camera.wall_scale
+    discs(pen, [camera.from_wall(spot)], radius, "rgb(255 240 190 / {opacity.to_fixed(3)})")
+  }
 }

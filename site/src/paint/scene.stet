@@ -11,7 +11,7 @@ import ../rules/light { Mirror, Patch }
 import ../rules/polygon { Polygon }
 import ../rules/sun { Time }
 
-// All that a painting of the room depends on. The strength and the warmth run from 0 to 1.
+// All that a painting of the room depends on. Each F64 runs from 0 to 1.
 pub data Scene {
   time: Time,
   mirrors: List<Mirror>,
@@ -20,6 +20,8 @@ pub data Scene {
   has_ring: Bool,
   are_home: List<Bool>,
   hint: Polygon?,
+  glint: F64,
+  shower: F64,
   guide: Guide,
   guide_strength: F64,
   warmth: F64,
@@ -53,8 +55,10 @@ fn draw_marks(pen: Pen, camera: Camera, scene: Scene) {
   }
 
   if scene.hint is some(place) { marks.draw_hint(pen, camera, place) }
-  if not scene.has_ring { return }
+  if scene.shower < 1.0 { marks.draw_shower(pen, camera, scene.shower) }
   patch = scene.patches[scene.selected] else return
+  if scene.glint < 1.0 { marks.draw_glint(pen, camera, patch.whole, scene.glint) }
+  if not scene.has_ring { return }
   ring = grip.ring_of(scene.mirrors[scene.selected], scene.time) else return
   marks.draw_selection(pen, camera, patch.whole, ring)
 }

@@ -111,7 +111,7 @@ pub const all: List<Level> = [
   },
   Level {
     title: "Lotus",
-    note: "The petals are nearly alike, and at the heart of the flower all five overlap.",
+    note: "The petals are nearly alike, and each overlaps the next. Work inward from the edges.",
     drawings: [
       Drawing {
         name: "Lotus",

@@ -1,0 +1,88 @@
+// Pictures of the player's own, which are made in the studio and sent to a friend as a link.
+import ./brightness
+import ./cutting { Drawing }
+import ./game { Game }
+import ./light
+import ./mirror { Setting, Shard, Slope, Spin }
+import ./puzzle { Flaw, Puzzle, Request }
+import ./sun { Time }
+
+// The studio's shards are those of one broken mirror. Links depend on them, so they mustn't change.
+pub const broken_mirror = Drawing {
+  name: "Broken mirror",
+  time: sun.noon,
+  shapes: [
+    "-15,-15 -1,-15 2,-2 -15,-6",
+    "-1,-15 15,-15 2,-2",
+    "15,-15 15,3 2,-2",
+    "2,-2 15,3 15,15 9,15",
+    "2,-2 9,15 -4,15",
+    "2,-2 -4,15 -15,15 -15,8",
+    "2,-2 -15,8 -15,-6",
+  ],
+}
+
+// The studio is a puzzle that asks for no picture.
+pub fn studio() -> Puzzle {
+  whole = cutting.puzzle_of([broken_mirror])
+  Puzzle(whole.shards, whole.solution, []) catch _ { panic("only a picture can have a flaw") }
+}
+
+// It has an entry for each of the studio's shards, which is none if the picture doesn't use it.
+pub data Gift { time: Time, settings: List<Setting?> }
+
+// A picture uses the shards that are aimed into the frame.
+pub fn Gift.of(game: Game, time: Time) -> Gift {
+  settings = List.filled_by(game.settings.size, i => {
+    is_used = is_in_frame(game.puzzle.shards[i], game.settings[i], time)
+    if is_used { some(game.settings[i]) } else { none }
+  })
+
+  Gift { time, settings }
+}
+
+fn is_in_frame(shard: Shard, setting: Setting, time: Time) -> Bool {
+  patch = light.cast([shard], [setting], time)[0] else return false
+  brightness.frame().contains(patch.whole.center())
+}
+
+// `shards` are the studio's. A link may have been edited, so a shard that's aimed outside the frame
+// is left out here too.
+pub fn Gift.puzzle(self, shards: [Shard]) -> Puzzle {
+  var used = List<Shard>(), solution = List<Setting>()
+  for i, shard in shards {
+    if @settings.get(i) is some(some(setting)) and is_in_frame(shard, setting, @time) {
+      used.push(shard)
+      solution.push(setting)
+    }
+  }
+
+  Puzzle(used, solution, [Request { name: "Picture", time: @time }])
+}
+
+// The code is the time and then each setting, as in "43200_-950.120.45_x", where x is a shard that
+// isn't used.
+pub fn Gift.code(self) -> Text {
+  parts = @settings.map(found => found.map(it => "{it.tilt}.{it.lean}.{it.spin}") else "x")
+  "{@time}_{parts.join("_")}"
+}
+
+pub fn Gift.read(code: Str) -> Gift? {
+  parts = code.split('_').list()
+  if parts.size != broken_mirror.shapes.size + 1 { return none }
+  var settings = List<Setting?>()
+  for part in parts[1..] {
+    settings.push(if part == "x" { none } else { some(try read_setting(part)) })
+  }
+
+  Gift { time: try Time.of(try parts[0].to_int()), settings }
+}
+
+fn read_setting(part: Str) -> Setting? {
+  [tilt, lean, spin] = part.split('.').list() else return none
+  Setting {
+    tilt: try Slope.of(try tilt.to_int()),
+    lean: try Slope.of(try lean.to_int()),
+    spin: try Spin.of(try spin.to_int()),
+  }
+}

@@ -1,0 +1,57 @@
+import random
+import ./space { point }
+
+test "a code reads back as the gift that it came from" (time: Time, settings: [Setting?; 7]) {
+  gift = Gift { time, settings }
+  expect Gift.read(gift.code()) == gift
+}
+
+test "a damaged code is refused" {
+  expect Gift.read("43200_-950.120.45_x_x_x_x_x_x") is not none
+  code = each(
+    "",
+    "43200_-950.120.45_x_x_x_x_x",
+    "43200_-950.120_x_x_x_x_x_x",
+    "43200_-950.120.360_x_x_x_x_x_x",
+    "43200_-7001.120.45_x_x_x_x_x_x",
+    "3600_-950.120.45_x_x_x_x_x_x",
+    "99999999999999999999_x_x_x_x_x_x_x",
+  )
+  expect Gift.read(code) is none
+}
+
+test "a gift leaves out the shards that are aimed outside the frame" {
+  var sill = Game(studio())
+  expect Gift.of(sill, sun.noon).puzzle(sill.puzzle.shards) fails Flaw.dark
+  sill.aim(2, point(0.0, 0.0), sun.noon)
+  made = Gift.of(sill, sun.noon).puzzle(sill.puzzle.shards)
+  expect made.shards == [sill.puzzle.shards[2]] and made.solution == [sill.settings[2]]
+}
+
+test "a friend can win any gift by aiming and spinning, and starts unsolved" (
+  seed: u32,
+  time: Time,
+) {
+  var rng = random.new(seed), sill = Game(studio())
+  for i in 0..7 {
+    sill.set(i, Setting { spin: rng.below(360) })
+    sill.aim(i, point(rng.float() - 0.5, rng.float() - 0.3) * 70.0, time)
+  }
+
+  var friend = Game(Gift.of(sill, time).puzzle(sill.puzzle.shards) catch _ { return })
+  expect not game.is_won(friend.matches())
+  for i, right in copy friend.puzzle.solution {
+    friend.set(i, Setting { spin: right.spin })
+    friend.aim(i, friend.home_of(i)?.patch.whole.center() else panic("a shard has no place"), time)
+    expect friend.settle(i)
+  }
+
+  expect friend.matches() == [100]
+}
+
+// If this fails, links that people have already sent show another picture.
+test "the studio's shards haven't changed" {
+  expect studio().solution.map(it => it.spin) == [48, 61, 234, 240, 101, 269, 46]
+  expect studio().shards.map(it => it.outline.area().to_fixed(1)).join(" ")
+    == "130.1 180.9 145.8 150.5 139.9 122.8 110.5"
+}

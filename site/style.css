@@ -129,3 +129,7 @@ dialog.help { width: min(44rem, 94vw); max-width: none; }
   border-radius: 1.1rem;
 }
 .notice button { flex: none; color: var(--gold); pointer-events: auto; }
+
+.share { display: grid; gap: 0.5rem; }
+.share .row { --gap: 0.5rem; }
+.tiles [aria-label="Studio"] svg { flex: none; width: 2.5rem; color: var(--gold); }

@@ -1,16 +1,18 @@
 import icons { Icon }
+import widgets/toasts
 import ./gallery { Gallery }
 import ./help { Help }
 import ./keys
 import ./panel
 import ./play
-import ./rules/levels
 import ./saves
+import ./sharing
 import ./stage { Stage }
 
 view Page() {
   var shows_gallery = false
   var shows_help = false
+  live caption = play.place.caption()
 
   <main class="desk dark" on.keydown={keys.press(event)}>
     <Stage/>
@@ -32,22 +34,23 @@ view Page() {
       <section class="level">
         <div class="row">
           <hgroup>
-            <p>"Level {play.level_number + 1} of {levels.all.size}"</p>
-            <h2>{play.level.title}</h2>
+            <p>{@caption.kind}</p>
+            <h2>{@caption.title}</h2>
           </hgroup>
           <button class="small end" on.click={@shows_gallery = true}>
             <Icon name={icons.layout_grid}/>"Levels"
           </button>
         </div>
         <div class="message" aria-live="polite">
-          if play.is_won { <panel.Victory/> } else { <p class="note">{play.level.note}</p> }
+          if play.is_won { <panel.Victory/> } else { <p class="note">{@caption.note}</p> }
         </div>
-        <panel.Pictures/>
+        if play.place == :studio { <sharing.ShareControls/> } else { <panel.Pictures/> }
       </section>
       <panel.ShardControls/>
       <panel.ClockControls/>
     </aside>
     if @shows_gallery { <Gallery on.close={@shows_gallery = false}/> }
     if @shows_help { <Help on.close={@shows_help = false}/> }
+    <toasts.ToastList/>
   </main>
 }

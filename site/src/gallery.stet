@@ -4,10 +4,16 @@ import widgets/dialog
 import ./play
 import ./rules/cutting { Drawing }
 import ./rules/levels
+import ./rules/place { Place }
 import ./saves
 
 pub view Gallery(on.close) {
   live won_count = levels.all.count(level => saves.is_won(level.title))
+
+  fn choose(chosen: Place) {
+    play.open(chosen)
+    on.close()
+  }
 
   <dialog.Dialog class="gallery" aria-label="Levels" on.close={on.close()}>
     <header class="row">
@@ -24,11 +30,8 @@ pub view Gallery(on.close) {
           class="plain"
           class.won={is_won}
           aria-label={if is_won { "{level.title}, lit" } else { level.title }}
-          aria-current={number == play.level_number}
-          on.click={
-            play.open(number)
-            on.close()
-          }
+          aria-current={play.place == :level(number)}
+          on.click={choose(:level(number))}
         >
           <span class="thumbnails">
             for i, drawing in level.drawings key i { <Thumbnail drawing={drawing}/> }
@@ -36,6 +39,15 @@ pub view Gallery(on.close) {
           <span><small>"{number + 1}"</small> " {level.title}"</span>
         </button>
       }
+      <button
+        class="plain"
+        aria-label="Studio"
+        aria-current={play.place == :studio}
+        on.click={choose(:studio)}
+      >
+        <span class="thumbnails"><Icon name={icons.sparkles}/></span>
+        <span>"Studio " <small>"make your own"</small></span>
+      </button>
     </div>
   </dialog.Dialog>
 }

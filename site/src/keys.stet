@@ -43,7 +43,7 @@ pub fn press(event: KeyEvent) {
     }
     :spin(degrees) => play.nudge(play.setting.nudged(spin: degrees))
     :next_shard => play.select((play.selected + 1) % play.game.settings.size)
-    :hint => if not play.is_won { play.hint() }
+    :hint => play.hint()
     :clock => play.toggle_clock()
     :undo => play.take_back()
     :cancel => play.cancel_move()

@@ -3,7 +3,6 @@ import icons { Icon }
 import ./clock
 import ./play
 import ./rules/brightness { pass_mark }
-import ./rules/levels
 import ./rules/mirror { Setting, max_slope, steps_per_degree }
 import ./rules/sun { clock_text }
 
@@ -31,8 +30,6 @@ pub view Pictures() {
 }
 
 pub view Victory() {
-  live is_last = play.level_number + 1 == levels.all.size
-
   <div class="victory">
     <p>
       <strong>"The desk has its light."</strong>
@@ -42,11 +39,10 @@ pub view Victory() {
         " Let the clock run, and watch the picture drift apart."
       }
     </p>
-    if not @is_last {
-      <button class="primary" on.click={play.open(play.level_number + 1)}>
-        "Next level" <Icon name={icons.arrow_right}/>
-      </button>
-    }
+    <button class="primary" on.click={play.open(play.place.next())}>
+      if play.place.next() == :studio { "Make your own" } else { "Next level" }
+      <Icon name={icons.arrow_right}/>
+    </button>
   </div>
 }
 
@@ -121,7 +117,7 @@ pub view ShardControls() {
       />
     </Dial>
     <div class="row">
-      <button class="small" disabled={play.is_won} on.click={play.hint()}>
+      <button class="small" disabled={play.is_won or play.place == :studio} on.click={play.hint()}>
         <Icon name={icons.lightbulb}/>"Hint"
       </button>
       <button class="small" disabled={not play.can_undo} on.click={play.take_back()}>

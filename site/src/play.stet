@@ -1,16 +1,16 @@
 // The game that's on the sill, and the move that's being made in it.
+import router
 import extra/undo
 import ./cheer
 import ./clock
 import ./grip { Grip }
-import ./rules/cutting
 import ./rules/game { Game }
-import ./rules/levels
 import ./rules/mirror { Setting }
+import ./rules/place { Place }
 import ./rules/sun { Time }
 import ./saves
 
-pub var level_number = last_played()
+pub var place = last_played()
 pub var game = resume(last_played())
 pub var selected = 0
 
@@ -27,7 +27,6 @@ data Move { before: List<Setting>, gap: F64 }
 var move: Move? = none
 var history = undo.History<List<Setting>>.new()
 
-pub live level = levels.all[@level_number]
 pub live puzzle = @game.puzzle
 pub live are_home = List.filled_by(@game.settings.size, shard => @game.is_home(shard))
 pub live matches = @game.matches()
@@ -39,31 +38,40 @@ pub live can_undo = @history.can_undo() or @move is not none
 pub live has_ring = not @game.is_home(@selected)
 pub live patches = @game.patches(clock.time)
 
+// The times at which there's a picture to see. In the studio, that's when a mirror was last moved.
+live hours = if @place == :studio {
+  List<Time>.filled(1, saves.time_of(@place.key()) else sun.noon)
+} else {
+  @puzzle.pictures.map(picture => picture.time)
+}
+
 // The number of the picture whose hour the clock is nearest to.
 pub live nearest = @game.puzzle.picture_near(clock.time)
 
-fn last_played() -> Int {
-  levels.all.find_where(it => it.title == saves.last_played) else 0
-}
+pub fn last_played() -> Place { Place.of_key(saves.last_played) else :level(0) }
 
-fn resume(number: Int) -> Game {
-  var resumed = Game(cutting.puzzle_of(levels.all[number].drawings))
-  resumed.restore(saves.settings_of(levels.all[number].title))
+fn resume(chosen: Place) -> Game {
+  var resumed = Game(chosen.puzzle() catch _ { panic("a gift is checked before it's opened") })
+  resumed.restore(saves.settings_of(chosen.key()))
   resumed
 }
 
-task set_the_clock { clock.set(game.opening_time(@game.puzzle)) }
+task set_the_clock { clock.set(@hours[0]) }
 
-pub fn open(number: Int) {
+pub fn open(chosen: Place) {
   finish_move()
-  @level_number = number
-  @game = resume(number)
+  @game = resume(chosen)
+  @place = chosen
   @selected = 0
   @shows_hint = false
   @history.clear()
   cheer.stop()
-  clock.set(game.opening_time(@game.puzzle))
-  saves.note_visit(@level.title)
+  clock.set(@hours[0])
+  if chosen is :sent(_) { return }
+  saves.note_visit(chosen.key())
+
+  // Otherwise a reload would go back to a picture that's in the address.
+  if router.url != "/" { router.push("/") }
 }
 
 pub fn select(shard: Int) {
@@ -117,7 +125,9 @@ pub fn cancel_move() {
   if @move.take() is some(made) { @game.restore(made.before) }
 }
 
-fn save() { saves.keep(@level.title, @game.settings, @is_won) }
+fn save() {
+  saves.keep(@place.key(), @game.settings, clock.time, @is_won)
+}
 
 pub fn take_back() {
   if @move is not none { return cancel_move() }
@@ -143,6 +153,7 @@ pub fn hint() {
   finish_move()
   count = @game.settings.size
   in_turn = List.filled_by(count, i => (@selected + i) % count)
+  if @is_won or @place == :studio { return }
   select(in_turn.first_where(shard => not @game.is_home(shard)) else return)
   home = @game.home_of(@selected) else return
   @shows_hint = true
@@ -162,5 +173,5 @@ pub fn wind_clock(time: Time) {
 pub fn toggle_clock() {
   finish_move()
   if clock.run.running { return clock.halt() }
-  clock.run(@game.puzzle.pictures.map(picture => picture.time))
+  clock.run(@hours)
 }

@@ -2,9 +2,10 @@
 import json { Json }
 import storage
 import ./rules/mirror { Setting }
+import ./rules/sun { Time }
 
 // Once a level has been won it stays won, whatever is done to its mirrors afterward.
-data Record { settings: List<Setting> = [], is_won: Bool = false }
+data Record { settings: List<Setting> = [], time: Time? = none, is_won: Bool = false }
 Record is Json
 
 data Progress { last_played: Text = "", records: Map<Text, Record> = Map(), is_muted: Bool = false }
@@ -17,18 +18,20 @@ pub live is_muted = @progress.value.is_muted
 
 pub fn toggle_sound() { @progress.change(it => it.is_muted = not it.is_muted) }
 
-pub fn settings_of(title: Str) -> List<Setting> {
-  @progress.value.records.get(title)?.settings else []
-}
+pub fn settings_of(key: Str) -> List<Setting> { @progress.value.records.get(key)?.settings else [] }
 
-pub fn is_won(title: Str) -> Bool { @progress.value.records.get(title)?.is_won else false }
+// What the clock said at the latest move.
+pub fn time_of(key: Str) -> Time? { @progress.value.records.get(key)?.time }
 
-pub fn note_visit(title: Str) { @progress.change(it => it.last_played = title) }
+pub fn is_won(key: Str) -> Bool { @progress.value.records.get(key)?.is_won else false }
 
-pub fn keep(title: Str, settings: [Setting], is_won: Bool) {
+pub fn note_visit(key: Str) { @progress.change(it => it.last_played = key) }
+
+pub fn keep(key: Str, settings: [Setting], time: Time, is_won: Bool) {
   @progress.change(it => {
-    edit record = it.records.get_or_insert(title, Record {})
+    edit record = it.records.get_or_insert(key, Record {})
     record.settings = settings
+    record.time = time
     if is_won { record.is_won = true }
   })
 }

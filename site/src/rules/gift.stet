@@ -8,7 +8,7 @@ import ./puzzle { Flaw, Puzzle, Request }
 import ./sun { Time }
 
 // The studio's shards are those of one broken mirror. Links depend on them, so they mustn't change.
-pub const broken_mirror = Drawing {
+const broken_mirror = Drawing {
   name: "Broken mirror",
   time: sun.noon,
   shapes: [

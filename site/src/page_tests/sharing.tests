@@ -1,0 +1,83 @@
+import test_tabs { BrowserTab, css, open_blank_tab, wait }
+import ./player {
+  camera_of, drag, is_lit, matches, open_level, open_page, place, ring_at, time_shown,
+}
+import ../rules/game { Game }
+import ../rules/gift { Gift }
+import ../rules/space { Point, point }
+import ../rules/sun
+
+with test_tabs
+
+const one_shard = "43200_x_x_x_-900.0.30_x_x_x"
+
+fn title(tab: BrowserTab) -> Text { tab.texts(css("aside h2")).join("") }
+
+fn share_note(tab: BrowserTab) -> Text { tab.texts(css(".share .note")).join("") }
+
+// Drags a patch of the studio from where it starts.
+fn bring(tab: BrowserTab, shard: Int, spot: Point) {
+  studio = Game(gift.studio())
+  start = ring_at(studio, shard, studio.settings[shard], sun.noon).center
+  drag(tab, camera_of(tab).from_wall(start), camera_of(tab).from_wall(spot))
+}
+
+test "a picture from the studio is a puzzle for a friend, with just the shards that it uses" {
+  tab = open_level("Studio")
+  expect tab.is_disabled("Copy a link") and share_note(tab) == "Aim a patch into the frame first."
+  bring(tab, 0, point(-5.0, 8.0))
+  bring(tab, 6, point(5.0, 8.0))
+  expect share_note(tab) == "The puzzle will have 2 shards."
+  tab.click("Copy a link")
+  expect tab.is_visible("The link is copied.")
+  code = (tab.copied() else "").cut('=').1 else panic("the link has no code")
+
+  friend = open_blank_tab(browser: "friend")
+  friend.resize(1280, 800)
+  friend.visit("/?picture={code}")
+  wait(50ms)
+  expect title(friend) == "A gift of light" and friend.count(css(".picker button")) == 2
+  game = Game((Gift.read(code) else panic("the code is damaged")).puzzle(gift.studio().shards))
+  for shard in 0..2 { place(friend, game, shard) }
+  expect matches(friend) == ["100%"]
+  expect is_lit(friend, point(-5.0, 8.0)) and is_lit(friend, point(5.0, 8.0))
+  friend.click("Make your own")
+  expect title(friend) == "Studio" and friend.address() == "/"
+}
+
+test "a picture in which a shard blocks another can't be sent" {
+  tab = open_level("Studio")
+  bring(tab, 1, point(0.0, 10.0))
+  bring(tab, 0, point(28.0, -22.0))
+  expect share_note(tab) == "One shard is blocking another, so this can't be a puzzle yet."
+  expect tab.is_disabled("Copy a link") and tab.is_disabled("Try it")
+}
+
+test "Back goes from trying a picture to the studio, at the hour when it was made" {
+  tab = open_level("Studio")
+  bring(tab, 0, point(-10.0, 8.0))
+  tab.type("Time of day", "{sun.at(12, 20)}")
+  tab.type("Spin", "5")
+  tab.click("Try it")
+  expect title(tab) == "A gift of light" and tab.is_visible("Picture at 12:20")
+  tab.back()
+  expect title(tab) == "Studio" and time_shown(tab) == "12:20" and tab.value("Spin") == "5"
+}
+
+test "a gift keeps its mirrors over a reload, and isn't reopened once it's been left" {
+  tab = open_page(address: "/?picture={one_shard}")
+  tab.type("Spin", "200")
+  wait(500ms)
+  tab.reload()
+  expect title(tab) == "A gift of light" and tab.value("Spin") == "200"
+  tab.click("Levels")
+  tab.click("Fish")
+  tab.reload()
+  expect title(tab) == "Fish"
+}
+
+test "a link that's cut short, or has no light in it, says so and opens the game" {
+  tab = open_page(address: "/?picture={each("43200_x_x_x_-900.0", "43200_x_x_x_x_x_x_x")}")
+  expect tab.is_visible("That link is damaged, so its picture couldn't be opened.")
+  expect title(tab) == "Kite" and tab.address() == "/"
+}

@@ -86,7 +86,8 @@ dialog.gallery { width: min(46rem, 94vw); max-width: none; }
   border: 1px solid #2f3045;
   border-radius: 0.6rem;
 }
-.tiles button:hover, .tiles button[aria-current="true"] { border-color: var(--gold); }
+.tiles button:hover { background: #222336; }
+.tiles button[aria-current="true"] { border-color: var(--gold); }
 .tiles small { color: var(--muted-foreground); }
 .thumbnails { display: flex; justify-content: center; align-items: center; height: 5.5rem; }
 .thumbnails svg { flex: 1; min-width: 0; width: 100%; height: 100%; }
@@ -133,3 +134,20 @@ dialog.help { width: min(44rem, 94vw); max-width: none; }
 .share { display: grid; gap: 0.5rem; }
 .share .row { --gap: 0.5rem; }
 .tiles [aria-label="Studio"] svg { flex: none; width: 2.5rem; color: var(--gold); }
+
+/* On a narrow screen the room stays at the top, and the panel scrolls beneath it. */
+@media (max-width: 56rem) and (orientation: portrait) {
+  .desk { grid-template: min(104vw, 58dvh) minmax(0, 1fr) / minmax(0, 1fr); }
+  aside { gap: 0.75rem; padding: 0.75rem 1rem 1.25rem; border-inline-start: 0; }
+  aside > section { padding-top: 0.75rem; }
+  aside > .level { padding-top: 0; border-top: 0; }
+  aside > header { order: 1; }
+  .level { gap: 0.5rem; }
+  .level h2 { font-size: 1.5rem; }
+  .notice p { font-size: 0.75rem; padding-block: 0.15rem; }
+}
+
+@media (max-width: 56rem) and (orientation: landscape) {
+  .desk { grid-template-columns: minmax(0, 1fr) 18.5rem; }
+  aside { padding-inline: 0.9rem; }
+}

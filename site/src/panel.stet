@@ -30,7 +30,7 @@ pub view Pictures() {
 }
 
 pub view Victory() {
-  <div class="victory">
+  <div class="victory" id="victory" on.mount={Window.scroll_into_view("victory")}>
     <p>
       <strong>"The desk has its light."</strong>
       if play.matches.size > 1 {

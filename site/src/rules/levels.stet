@@ -8,7 +8,7 @@ pub data Level { title: Text, note: Text, drawings: List<Drawing> }
 pub const all: List<Level> = [
   Level {
     title: "Kite",
-    note: "Drag the patch of sunlight onto the dotted shape. Then drag its ring to spin the shard until it fits.",
+    note: "Drag the patch of sunlight onto the dotted shape. Then drag the round knob to spin the shard until it fits.",
     drawings: [Drawing { name: "Kite", time: sun.at(11, 0), shapes: ["-5,-18 11,3 6,17 -11,8"] }],
   },
   Level {

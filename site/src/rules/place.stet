@@ -46,7 +46,7 @@ pub fn Place.caption(self) -> Caption {
     :sent(_) => Caption {
       kind: "From a link",
       title: "A gift of light",
-      note: "Someone made this from these very shards. Drag each patch into the picture, and spin it by its ring.",
+      note: "Someone made this from these very shards. Drag each patch into the picture, and spin it by its knob.",
     }
   }
 }

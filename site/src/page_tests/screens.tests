@@ -1,0 +1,56 @@
+import test_tabs { css, wait }
+import ./player { fresh, matches, open_level, open_page, place, room }
+
+with test_tabs
+
+test "the page fits a phone either way up, with the room in full view" {
+  (width, height) = each((360, 740), (740, 360))
+  tab = open_level("Wings")
+  tab.resize(width, height)
+  wait(50ms)
+  expect not tab.overflows_horizontally(css("html"))
+    and not tab.overflows_horizontally(css("aside"))
+  box = tab.bounding_box(room())
+  expect box.height >= 340.0 and box.y + box.height <= F64(height)
+}
+
+test "the pointer still finds its patch once the window has changed size" {
+  tab = open_page()
+  tab.resize(390, 800, pixel_ratio: 2.0)
+  wait(50ms)
+  place(tab, fresh("Kite"), 0)
+  expect matches(tab) == ["100%"]
+}
+
+test "a game goes on when the browser can't save it" {
+  tab = open_page()
+  tab.set_storage_full(true)
+  place(tab, fresh("Kite"), 0)
+  tab.click("Next level")
+  expect tab.is_visible("Level 2 of 11")
+}
+
+test "a win in one tab isn't lost to a move in another" {
+  first = open_page()
+  second = open_level("Sailboat")
+  place(first, fresh("Kite"), 0)
+  place(second, fresh("Sailboat"), 0)
+  second.click("Levels")
+  expect second.is_visible("Kite, lit")
+}
+
+test "random presses never break the page" {
+  set_time_limit(120s)
+  tab = open_level(each("Hat trick", "Studio"))
+  tab.set_frame_rate(4)
+  tab.run_random_steps(60)
+}
+
+test "on a phone, a win scrolls the way onward into view" {
+  tab = open_page()
+  tab.resize(390, 700)
+  tab.scroll_by(css("aside"), 0.0, 900.0)
+  place(tab, fresh("Kite"), 0)
+  wait(1s)
+  expect tab.bounding_box("Next level").y >= tab.bounding_box(room()).height
+}

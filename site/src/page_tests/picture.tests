@@ -1,7 +1,7 @@
 // These read the canvas and the match back, and compare them with answers found in another way.
 import json
 import test_tabs { BrowserTab, open_blank_tab, wait }
-import ./player { color_at, fresh, matches }
+import ./player { color_at, fresh, is_lit, matches }
 import ../rules/game { Game }
 import ../rules/space { Point, point }
 import ../rules/sun { Time }
@@ -73,4 +73,53 @@ test "the match is the share of the picture that's lit" {
   is_jib = (game.home_of(shard)?.patch.whole.area() else 0.0) < 200.0
   game.aim(shard, point(0.0, 60.0), sun.at(10, 30))
   expect matches(open_saved("Sailboat", game)) == [if is_jib { "74%" } else { "62%" }]
+}
+
+test "each of two pictures has its own match, and its own target at its own hour" {
+  var game = solved("Hat trick")
+  for shard in 0..game.settings.size {
+    if game.home_of(shard)?.time == sun.at(12, 30) {
+      game.aim(shard, point(0.0, 70.0), sun.at(12, 30))
+    }
+  }
+
+  expect matches(open_saved("Hat trick", game)) == ["100%", "0%"]
+
+  // The first spot is only in the hat's crown, and the second only in the rabbit's ear.
+  tab = open_saved("Hat trick", fresh("Hat trick"))
+  (crown, ear) = (point(7.0, 8.0), point(-10.0, 18.0))
+  expect color_at(tab, crown).2 > color_at(tab, ear).2 + 25
+  tab.click("Rabbit at 12:30")
+  wait(1s)
+  expect color_at(tab, ear).2 > color_at(tab, crown).2 + 25
+}
+
+test "the part of a patch that another shard blocks is dark" {
+  var game = solved("Cat")
+  time = sun.at(13, 30)
+  game.aim(6, point(-25.0, -22.0), time)
+  patch = game.patches(time)[6] else panic("the shard throws nothing")
+  tab = open_saved("Cat", game)
+  var dark_spots = 0
+  for i in 0..400 {
+    spot = point(-25.0, -22.0) + point(F64(i % 20 - 10), F64(i / 20 - 10))
+    if not patch.whole.contains(spot) or traced(game, time, spot) != 0 { continue }
+    dark_spots += 1
+    expect not is_lit(tab, spot)
+  }
+
+  expect dark_spots > 0
+}
+
+// The clock's middle is at -21,-34.8, and its face is paler than its hands.
+test "the clock on the desk tells the time" {
+  tab = open_saved("Kite", fresh("Kite"))
+  tab.resize(1280, 800, pixel_ratio: 2.0)
+  tab.type("Time of day", "{sun.at(15, 0)}")
+  middle = point(-21.0, -34.8)
+  expect color_at(tab, middle + point(1.0, 0.0)).0 < 50
+    and color_at(tab, middle - point(1.0, 0.0)).0 > 80
+  tab.type("Time of day", "{sun.at(12, 45)}")
+  expect color_at(tab, middle - point(2.0, 0.0)).0 < 50
+    and color_at(tab, middle + point(2.0, 0.0)).0 > 80
 }

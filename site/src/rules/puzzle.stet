@@ -51,6 +51,8 @@ pub fn Puzzle.new(shards: [Shard], solution: [Setting], requests: [Request]) -> 
 pub fn wall_at(shards: [Shard], settings: [Setting], time: Time) -> List<Size> {
   require settings.size == shards.size
   claim result.size == brightness.spot_count
+  spec patches = light.thrown(light.cast(shards, settings, time))
+  claim every i, level in result { level == patches.count(it => it.covers(brightness.spot(i))) }
 
   brightness.measure(light.thrown(light.cast(shards, settings, time)))
 }
@@ -59,6 +61,9 @@ pub fn wall_at(shards: [Shard], settings: [Setting], time: Time) -> List<Size> {
 pub fn Puzzle.matches(self, settings: [Setting]) -> List<Int> {
   require settings.size == @shards.size
   claim result.size == @pictures.size
+  claim every i, picture in @pictures {
+    result[i] == brightness.match_percent(wall_at(@shards, settings, picture.time), picture.target)
+  }
 
   @pictures.map(picture => {
     brightness.match_percent(wall_at(@shards, settings, picture.time), picture.target)

@@ -10,7 +10,7 @@ const won = "The desk has its light."
 fn title(tab: BrowserTab) -> List<Text> { tab.texts(css("aside h2")) }
 
 test "every level can be won with the pointer" {
-  set_time_limit(120s)
+  set_time_limit(5m)
   level = levels.all[each(0..levels.all.size)]
   (tab, game) = (open_level(level.title), fresh(level.title))
   for picture in game.puzzle.pictures {

@@ -1,6 +1,29 @@
+import ./tracer
+
 test "at noon the sun is due south, 55 degrees up" {
   expect ray(noon).x == 0.0
   expect (-ray(noon).y).asin().to_degrees().is_near(55.0, 1e-9)
+}
+
+// These were worked out apart from the page, by a navigator's formulas. A bearing is clockwise from
+// the north.
+test "the sun has the height and the bearing that an almanac would give" {
+  (time, height, bearing) = each(
+    (at(8, 0), 28.097, 104.804),
+    (at(9, 30), 42.474, 125.629),
+    (at(11, 0), 52.695, 155.13),
+    (at(14, 15), 44.571, 230.177),
+    (at(16, 0), 28.097, 255.196),
+  )
+  (east, up, north) = (-ray(time).x, -ray(time).y, ray(time).z)
+  expect up.asin().to_degrees().is_near(height, 1e-3)
+  expect (180.0 - east.atan2(-north).to_degrees()).is_near(bearing, 1e-3)
+}
+
+test "at every second, the sun is where the turning sky has carried it" {
+  for time in morning..=evening {
+    expect (ray(time) + tracer.way_to_sun(time)).length() < 1e-12
+  }
 }
 
 test "all day, sunlight comes down through the window and swings to the right" {

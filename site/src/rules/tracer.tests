@@ -1,5 +1,5 @@
 // A slow, plain model of the room for the tests. It follows one ray at a time, backward from the
-// wall to the sun, and shares no optics or clipping with the page.
+// wall to the sun, and shares no sun, optics or clipping with the page.
 import ./mirror { Setting, Shard }
 import ./space { Point, Vector, point, vector }
 import ./sun { Time }
@@ -7,6 +7,14 @@ import ./sun { Time }
 fn rotate(v: Vector, axis: Vector, degrees: F64) -> Vector {
   (cos, sin) = (degrees.to_radians().cos(), degrees.to_radians().sin())
   v * cos + axis.cross(v) * sin + axis * (axis.dot(v) * (1.0 - cos))
+}
+
+// The sun is due south at noon, 55 degrees up. The sky turns from east to west about the pole star,
+// which is 45 degrees up in the north, once in a day.
+pub fn way_to_sun(time: Time) -> Vector {
+  (east, south) = (vector(1.0, 0.0, 0.0), vector(0.0, 0.0, 1.0))
+  (at_noon, pole) = (rotate(south, -east, 55.0), rotate(-south, east, 45.0))
+  rotate(at_noon, -pole, (F64(time) / 86_400.0 - 0.5) * 360.0)
 }
 
 // A level shard is spun, then leaned, and then tilted.
@@ -38,7 +46,7 @@ pub fn is_lit_by(
   time: Time,
   spot: Point,
 ) -> Bool {
-  to_sun = -sun.ray(time)
+  to_sun = way_to_sun(time)
   normal = turn(vector(0.0, 1.0, 0.0), settings[index])
   if to_sun.dot(normal) <= 0.0 { return false }
 

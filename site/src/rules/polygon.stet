@@ -27,6 +27,10 @@ pub data Edge { from: Point, to: Point }
 // This is positive for a spot on the edge's left, which is a polygon's inside.
 fn Edge.side_of(self, spot: Point) -> F64 { (@to - @from).cross(spot - @from) }
 
+// Clipping can leave two corners all but on top of each other, and the edge between those may point
+// anywhere. So it has no sides: nothing is cut along it, and no spot is outside it.
+fn Edge.has_sides(self) -> Bool { (@to - @from).length_squared() > 1e-14 }
+
 pub fn Polygon.edges(self) -> List<Edge> { List.filled_by(@corners.size, i => @edge(i)) }
 
 fn Polygon.edge(self, i: Int) -> Edge {
@@ -35,10 +39,11 @@ fn Polygon.edge(self, i: Int) -> Edge {
 
 pub fn Polygon.contains(self, spot: Point) -> Bool {
   for i in 0..@corners.size {
-    if @edge(i).side_of(spot) < 0.0 { return false }
+    edge = @edge(i)
+    if edge.side_of(spot) < 0.0 and edge.has_sides() { return false }
   }
 
-  @corners.size >= 3
+  not @is_empty()
 }
 
 // The point that the shape would balance on.
@@ -68,11 +73,7 @@ fn Polygon.left_of(self, edge: Edge) -> Polygon {
   Polygon { corners: clip(@corners, it => edge.side_of(it), (a, b, share) => a.mix(b, share)) }
 }
 
-// Clipping can leave two corners all but on top of each other, and the edge between those may point
-// anywhere. So nothing is cut along it.
-fn Polygon.cutting_edges(self) -> List<Edge> {
-  @edges().filter(edge => (edge.to - edge.from).length() > 1e-7)
-}
+fn Polygon.cutting_edges(self) -> List<Edge> { @edges().filter(edge => edge.has_sides()) }
 
 pub fn Polygon.overlap(self, other: Polygon) -> Polygon? {
   if other.is_empty() { return none }

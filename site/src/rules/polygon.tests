@@ -1,3 +1,4 @@
+import random
 import ./space { heading }
 
 fn triangle(x: i8, y: i8, turn: u8) -> Polygon {
@@ -18,6 +19,17 @@ test "a polygon with no corners covers nothing" {
   square = rectangle(0.0, 0.0, 1.0, 1.0)
   expect not nothing.contains(point(0.0, 0.0))
   expect square.overlap(nothing) is none and square.without(nothing) == [square]
+}
+
+test "a polygon that has shrunk to a point or a line covers nothing" {
+  (near, far) = (point(1.0, 1.0), each(point(1.0, 1.0), point(2.0, 2.0)))
+  expect not Polygon([near, near, far]).contains(point(9.0, 9.0))
+}
+
+test "a corner that rounding has split in two hides none of the inside" {
+  split = [point(4.0, 4.0), point(4.000000000000001, 4.0)]
+  square = Polygon([point(0.0, 4.0), point(0.0, 0.0), point(4.0, 0.0)] + split)
+  expect square.contains(point(2.0, 2.0)) and not square.contains(point(2.0, 5.0))
 }
 
 test "squares overlap where they cross, and not where they only touch" {
@@ -48,4 +60,28 @@ test "the gap between two shapes is that of their worst corner" {
 test "a hull leaves out the points that are inside it" {
   square = rectangle(0.0, 0.0, 4.0, 4.0)
   expect hull([point(1.0, 2.0), point(2.0, 0.0)] + square.corners.reversed()) == square
+}
+
+// Corners on a small grid often fall on each other and on each other's edges. Turning the grid
+// leaves it to rounding which side they fall on.
+fn shape_on_grid(edit rng: random.Rng, turn: Point) -> Polygon {
+  pegs = List.filled_by(4, _ => point(F64(rng.below(4)), F64(rng.below(4))))
+  Polygon(hull(pegs).corners.map(peg => turned(peg, turn)))
+}
+
+fn turned(spot: Point, turn: Point) -> Point { turn * spot.x + turn.perpendicular() * spot.y }
+
+test "shapes that share corners and edges are cut and overlapped rightly" (seed: u32) {
+  var rng = random.new(seed)
+  turn = heading(rng.float() * 360.0)
+  shape = shape_on_grid(edit rng, turn)
+  (first, second) = (shape_on_grid(edit rng, turn), shape_on_grid(edit rng, turn))
+  pieces = shape.without(first).flat_map(piece => piece.without(second))
+  shared = shape.overlap(first)
+  for _ in 0..200 {
+    spot = turned(point(rng.float(), rng.float()) * 3.0, turn)
+    is_kept = shape.contains(spot) and not first.contains(spot) and not second.contains(spot)
+    expect pieces.count(it => it.contains(spot)) == if is_kept { 1 } else { 0 }
+    expect (shared?.contains(spot) else false) == (shape.contains(spot) and first.contains(spot))
+  }
 }

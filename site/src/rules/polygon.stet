@@ -7,9 +7,28 @@ const least_area = 1e-6
 // The corners run counterclockwise.
 pub type Polygon { pub readonly corners: List<Point> }
 
-// The corners may run either way round, but have to make a convex shape.
+// The corners may run either way round.
 pub fn Polygon.new(corners: [Point]) -> Polygon {
+  require is_convex(corners)
+
   Polygon { corners: if signed_area(corners) < 0.0 { corners.reversed() } else { corners } }
+}
+
+// Whether all of the corners are on the same side of every edge, to within rounding.
+pub fn is_convex(corners: [Point]) -> Bool {
+  if not corners.all(corner => corner.is_finite()) { return false }
+  slack = 1e-10 * (1.0 + (corners.map(it => it.length_squared()).max() else 0.0))
+  var leftmost = 0.0, rightmost = 0.0
+  for i, from in corners {
+    edge = Edge { from, to: corners[(i + 1) % corners.size] }
+    for corner in corners {
+      side = edge.side_of(corner)
+      leftmost = max(leftmost, side)
+      rightmost = max(rightmost, -side)
+    }
+  }
+
+  min(leftmost, rightmost) <= slack
 }
 
 fn signed_area(corners: [Point]) -> F64 {

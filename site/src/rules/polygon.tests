@@ -14,6 +14,25 @@ test "a polygon has the same area, center and inside whichever way its corners r
   }
 }
 
+test "corners that make a dart, a bow tie or a star aren't convex" {
+  corners: List<Point> = each(
+    [point(0.0, 0.0), point(5.0, 0.001), point(10.0, 0.0), point(5.0, 8.0)],
+    [point(0.0, 0.0), point(4.0, 4.0), point(4.0, 0.0), point(0.0, 4.0)],
+    List.filled_by(5, i => heading(F64(i) * 144.0)),
+    [point(0.0, 0.0), point(4.0, 0.0), point(0.0, F64.nan())],
+  )
+  offset = each(point(0.0, 0.0), point(-900.0, 700.0))
+  moved = corners.map(it => it + offset)
+  expect not is_convex(moved) and not is_convex(moved.reversed())
+}
+
+test "a shape is still convex when it's far away, and seen almost edge on" (turn: u8) {
+  (long, short) = (each(1.0, 500.0), each(0.0, 1e-15, 1e-9, 0.02))
+  ring = List.filled_by(72, i => heading(F64(i) * 5.0) * point(long, short))
+  offset = each(0.0, 60_000.0)
+  expect is_convex(ring.map(it => turned(it, heading(F64(turn))) + offset))
+}
+
 test "a polygon with no corners covers nothing" {
   nothing = Polygon([])
   square = rectangle(0.0, 0.0, 1.0, 1.0)
@@ -62,6 +81,13 @@ test "a hull leaves out the points that are inside it" {
   expect hull([point(1.0, 2.0), point(2.0, 0.0)] + square.corners.reversed()) == square
 }
 
+test "a hull is convex, and holds all of its points" (pegs: List<(i8, i8)>) {
+  points = pegs.map(((x, y)) => point(F64(x), F64(y)))
+  shape = hull(points)
+  expect is_convex(shape.corners) and shape.area() >= 0.0
+  expect shape.is_empty() or points.all(it => shape.contains(it))
+}
+
 // Corners on a small grid often fall on each other and on each other's edges. Turning the grid
 // leaves it to rounding which side they fall on.
 fn shape_on_grid(edit rng: random.Rng, turn: Point) -> Polygon {
@@ -78,6 +104,7 @@ test "shapes that share corners and edges are cut and overlapped rightly" (seed:
   (first, second) = (shape_on_grid(edit rng, turn), shape_on_grid(edit rng, turn))
   pieces = shape.without(first).flat_map(piece => piece.without(second))
   shared = shape.overlap(first)
+  expect pieces.all(it => is_convex(it.corners)) and is_convex(shared?.corners else [])
   for _ in 0..200 {
     spot = turned(point(rng.float(), rng.float()) * 3.0, turn)
     is_kept = shape.contains(spot) and not first.contains(spot) and not second.contains(spot)

@@ -23,15 +23,42 @@ pub fn Patch.is_blocked(self) -> Bool { @blocker is not none }
 
 pub fn Patch.covers(self, spot: Point) -> Bool { @pieces.any(piece => piece.contains(spot)) }
 
+// Whether `spots` are the corners of a shape on the glass, in order, each carried along the beam.
+spec fn are_carried(face: Face, shape: Polygon, beam: Vector, spots: [Point]) -> Bool {
+  spots.size == shape.corners.size
+    and every i, corner in shape.corners { mirror.is_in_line(face.place(corner), beam, spots[i]) }
+}
+
+// A mirror may turn a shape over, so its image's corners can run the other way round.
+spec fn is_image(face: Face, shape: Polygon, beam: Vector, image: Polygon) -> Bool {
+  are_carried(face, shape, beam, image.corners)
+    or are_carried(face, shape, beam, image.corners.reversed())
+}
+
+// A mirror has a patch just when it has a beam. That beam is the sunlight's reflection, and the
+// whole patch is the image of the mirror's outline along it.
+spec fn is_thrown_by(face: Face, outline: Polygon, sunlight: Vector, found: Patch?) -> Bool {
+  beam = face.beam(sunlight) else return found is none
+  patch = found else return false
+  mirror.is_reflection(sunlight, face.normal, beam) and is_image(face, outline, beam, patch.whole)
+}
+
 // There's an entry for each shard, which is none if its light doesn't head for the wall.
 pub fn cast(shards: [Shard], settings: [Setting], time: Time) -> List<Patch?> {
   require settings.size == shards.size
+  claim result.size == shards.size
+  claim every i, shard in shards {
+    is_thrown_by(Face(shard.pivot, settings[i]), shard.outline, sun.ray(time), result[i])
+  }
 
   mirrors = List.filled_by(shards.size, i => Mirror(shards[i], settings[i]))
   List.filled_by(mirrors.size, i => patch_of(mirrors, i, sun.ray(time)))
 }
 
 fn patch_of(mirrors: [Mirror], index: Int, sunlight: Vector) -> Patch? {
+  require 0 <= index < mirrors.size
+  claim is_thrown_by(mirrors[index].face, mirrors[index].outline, sunlight, result)
+
   (face, outline) = (mirrors[index].face, mirrors[index].outline)
   beam = try face.beam(sunlight)
   var lit: List<Polygon> = [outline], blocker: Int? = none
@@ -59,6 +86,8 @@ fn shadow_on(face: Face, other: Mirror, direction: Vector) -> Polygon {
 
 // Carries a shape on the glass along the beam to the wall.
 pub fn throw(face: Face, shape: Polygon, beam: Vector) -> Polygon {
+  claim is_image(face, shape, beam, result)
+
   Polygon(shape.corners.map(corner => mirror.land(face.place(corner), beam)))
 }
 

@@ -66,6 +66,14 @@ const least_slant = 0.02
 // The direction of the beam that the mirror throws. It's none if the sun is behind the glass, or if
 // the beam heads away from the wall.
 pub fn Face.beam(self, sunlight: Vector) -> Vector? {
+  claim if result is some(beam) { is_reflection(sunlight, @normal, beam) }
+
+  // No light comes through the back of the glass or goes out of the window, and none is lost.
+  claim if result is some(beam) { sunlight.dot(@normal) < 0.0 and beam.z < 0.0 }
+  claim if result is none {
+    sunlight.dot(@normal) > -0.02 or reflect(sunlight, @normal).z > -0.02
+  }
+
   if sunlight.dot(@normal) > -least_slant { return none }
   beam = reflect(sunlight, @normal)
   if beam.z > -least_slant { none } else { beam }
@@ -78,30 +86,36 @@ fn is_direction(v: Vector) -> Bool {
     and (v.dot(v) - 1.0).abs() <= 1e-13
 }
 
-// The law of reflection.
-fn reflect(ray: Vector, normal: Vector) -> Vector {
-  require is_direction(ray), is_direction(normal)
-
-  // The ray leaves at the angle at which it came.
-  claim (result.dot(normal) + ray.dot(normal)).abs() <= 1e-11
+// The law of reflection, to within rounding.
+pub spec fn is_reflection(ray: Vector, normal: Vector, beam: Vector) -> Bool {
+  // The beam leaves at the angle at which the ray came.
+  is_as_steep = (beam.dot(normal) + ray.dot(normal)).abs() <= 1e-11
 
   // It turns only along the normal, so it stays in their plane and carries on across the glass.
-  claim (result - ray).cross(normal).max_abs_component() <= 1e-11
+  is_in_plane = (beam - ray).cross(normal).max_abs_component() <= 1e-11
 
   // It's still a direction, no longer and no shorter.
-  claim (result.dot(result) - 1.0).abs() <= 1e-11
+  is_as_steep and is_in_plane and (beam.dot(beam) - 1.0).abs() <= 1e-11
+}
+
+fn reflect(ray: Vector, normal: Vector) -> Vector {
+  require is_direction(ray), is_direction(normal)
+  claim is_reflection(ray, normal, result)
 
   ray - normal * (2.0 * ray.dot(normal))
+}
+
+// Whether the way from a place to a spot on the wall is parallel to the beam, to within rounding.
+pub spec fn is_in_line(place: Vector, beam: Vector, spot: Point) -> Bool {
+  ((spot.x - place.x) * beam.z + place.z * beam.x).abs() <= 1e-8
+    and ((spot.y - place.y) * beam.z + place.z * beam.y).abs() <= 1e-8
 }
 
 // Where a beam that leaves `place` meets the wall.
 pub fn land(place: Vector, beam: Vector) -> Point {
   require place.x.abs() <= 1000.0, place.y.abs() <= 1000.0, place.z.abs() <= 1000.0
   require beam.x.abs() <= 2.0, beam.y.abs() <= 2.0, -2.0 <= beam.z <= -least_slant
-
-  // The way from the place to the spot is parallel to the beam.
-  claim ((result.x - place.x) * beam.z + place.z * beam.x).abs() <= 1e-8
-  claim ((result.y - place.y) * beam.z + place.z * beam.y).abs() <= 1e-8
+  claim is_in_line(place, beam, result)
 
   distance = -place.z / beam.z
   point(place.x + beam.x * distance, place.y + beam.y * distance)

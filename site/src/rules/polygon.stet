@@ -10,6 +10,7 @@ pub type Polygon { pub readonly corners: List<Point> }
 // The corners may run either way round.
 pub fn Polygon.new(corners: [Point]) -> Polygon {
   require is_convex(corners)
+  claim identical(result.corners[..], corners) or identical(result.corners, corners.reversed())
 
   Polygon { corners: if signed_area(corners) < 0.0 { corners.reversed() } else { corners } }
 }

@@ -2,8 +2,7 @@ import random
 import ./polygon { rectangle }
 
 fn patch(left: F64, bottom: F64, right: F64, top: F64) -> Patch {
-  whole = rectangle(left, bottom, right, top)
-  Patch { whole, pieces: [whole], blocker: none }
+  Patch.unblocked(rectangle(left, bottom, right, top))
 }
 
 fn score(lit: [Patch], target: [Patch]) -> Int { match_percent(measure(lit), measure(target)) }

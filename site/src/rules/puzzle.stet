@@ -35,6 +35,27 @@ pub type Puzzle {
 pub fn Puzzle.new(shards: [Shard], solution: [Setting], requests: [Request]) -> Puzzle {
   require solution.size == shards.size
 
+  // It's the puzzle that was asked for, and it's refused only for a flaw that it has.
+  claim if succeeds {
+    identical(result.shards[..], shards) and result.solution == solution
+  }
+
+  claim if succeeds {
+    result.pictures.map(it => Request { name: it.name, time: it.time }) == requests
+  }
+
+  claim if fails Flaw.blocked {
+    any request in requests {
+      light.thrown(light.cast(shards, solution, request.time)).any(it => it.is_blocked())
+    }
+  }
+
+  claim if fails Flaw.dark {
+    any request in requests {
+      wall_at(shards, solution, request.time).all(level => level == 0)
+    }
+  }
+
   var pictures = List<Picture>()
   for request in requests {
     patches = light.thrown(light.cast(shards, solution, request.time))
@@ -72,6 +93,24 @@ pub fn Puzzle.matches(self, settings: [Setting]) -> List<Int> {
 
 pub proof fn every_puzzle_can_be_solved(puzzle: Puzzle) {
   claim every percent in puzzle.matches(puzzle.solution) { percent == 100 }
+}
+
+pub proof fn no_shard_blocks_another(puzzle: Puzzle, other: Int, index: Int) {
+  require 0 <= index < puzzle.shards.size
+  claim every picture in puzzle.pictures {
+    not light.blocks(puzzle.shards, puzzle.solution, picture.time, other, index)
+  }
+}
+
+// The score goes by the patches' pieces, and the dots, the hints and settling by their whole
+// shapes.
+pub proof fn targets_are_made_of_whole_patches(puzzle: Puzzle) {
+  claim every picture in puzzle.pictures {
+    patches = light.thrown(light.cast(puzzle.shards, puzzle.solution, picture.time))
+    every i, level in picture.target {
+      level == patches.count(patch => patch.whole.contains(brightness.spot(i)))
+    }
+  }
 }
 
 // The patch that each shard adds to a picture, in the solution. It's none for a shard whose light

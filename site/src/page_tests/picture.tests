@@ -1,17 +1,18 @@
 // These read the canvas and the match back, and compare them with answers found in another way.
 import json
 import test_tabs { BrowserTab, open_blank_tab, wait }
-import ./player { color_at, fresh, is_lit, matches }
+import ./player { color_at, fresh, is_lit, matches, ring_at }
 import ../rules/game { Game }
-import ../rules/space { Point, point }
+import ../rules/space { Point, heading, point }
 import ../rules/sun { Time }
 import ../rules/tracer
 
 with test_tabs
 
-// The colors of the wall under one to five patches.
+// The colors of the wall under one to eight patches.
 const light_colors = [
   (237, 168, 96), (254, 222, 137), (255, 242, 168), (255, 250, 191), (255, 253, 207),
+  (255, 254, 220), (255, 255, 229), (255, 255, 236),
 ]
 
 fn open_saved(title: Str, game: Game) -> BrowserTab {
@@ -53,6 +54,32 @@ test "the color of the wall is the number of patches that rays find there" {
 
   expect seen.has(0) and seen.has(1) and seen.has(2)
   expect seen.has(3) == (time == sun.at(10, 20))
+}
+
+// At noon, neither of this level's targets is drawn.
+test "each number of patches has its own color, up to a full sill" {
+  set_time_limit(120s)
+  var game = fresh("Wings")
+  middle = point(0.0, 10.0)
+  for shard in 0..8 {
+    game.aim(shard, middle + heading(F64(shard) * 45.0) * 3.0, sun.noon)
+  }
+
+  tab = open_saved("Wings", game)
+  tab.type("Time of day", "{sun.noon}")
+
+  // The first shard's ring is drawn over the light.
+  ring = ring_at(game, 0, game.settings[0], sun.noon).outline
+  grid = List.filled_by(6400, i => middle + point(F64(i % 80 - 40), F64(i / 80 - 40)) * 0.3)
+  spots = grid.filter(spot => ring.corners.all(it => (it - spot).length() > 2.5))
+  for level in 1..=8 {
+    found = spots.first_where(it => {
+      tracer.brightness_at(game.puzzle.shards, game.settings, sun.noon, it) == level
+        and traced(game, sun.noon, it) == level
+    })
+
+    expect color_at(tab, found else panic("no spot is that bright")) == light_colors[level - 1]
+  }
 }
 
 test "the target is paler where it wants two patches" {

@@ -55,3 +55,19 @@ test "the studio's shards haven't changed" {
   expect studio().shards.map(it => it.outline.area().to_fixed(1)).join(" ")
     == "130.1 180.9 145.8 150.5 139.9 122.8 110.5"
 }
+
+// These stand for links that people have already sent. There's one for each shard.
+test "a link shows the picture that it always has" {
+  (code, corners) = each(
+    ("32400_-1879.5021.20_x_x_x_x_x_x", "21.21,-5.54 -0.24,1.96 6.05,-14.39"),
+    ("36000_x_-971.3873.70_x_x_x_x_x", "-3.83,-8.31 8.50,-13.06 17.13,2.14 0.31,2.91"),
+    ("39600_x_x_-1258.2005.120_x_x_x_x", "14.93,-4.74 5.43,3.53 -7.14,-1.12 -5.17,-5.83"),
+    ("43200_x_x_x_-832.0.170_x_x_x", "12.76,3.64 -4.66,5.24 -8.85,-4.17 -2.62,-6.94"),
+    ("46800_x_x_x_x_-1175.-1961.220_x_x", "-6.09,8.93 -11.96,-4.13 8.98,1.15"),
+    ("50400_x_x_x_x_x_-812.-3710.270_x", "1.00,-8.40 -3.97,14.77 -15.04,5.70"),
+    ("54000_x_x_x_x_x_x_-1640.-4821.320", "6.51,3.59 -18.67,13.34 -14.85,1.09"),
+  )
+  sent = (Gift.read(code) else panic("the link is refused")).puzzle(studio().shards)
+  [patch] = light.thrown(sent.parts_of(sent.pictures[0])) else panic("not one patch")
+  expect patch.whole.gap_to(cutting.read_shape(corners)) < 0.01
+}

@@ -5,9 +5,25 @@ import ./help { Help }
 import ./keys
 import ./panel
 import ./play
+import ./rules/game { Game }
 import ./saves
 import ./sharing
 import ./stage { Stage }
+
+// Only the player moves a mirror, and never the clock. These four calls are all that can set one,
+// and the clock's own controls aren't among the ways to them, except to end a move that's under
+// way.
+claim never uses Game.set except [stage.drag, stage.spin_by_wheel, keys.press, panel.ShardControls]
+claim never uses Game.settle except [play.finish_move]
+
+claim never uses Game.restore except [
+  play.resume,
+  play.cancel_move,
+  keys.press,
+  panel.ShardControls,
+]
+
+claim never uses Game.new except [play.resume, panel.ShardControls]
 
 view Page() {
   var shows_gallery = false

@@ -1,4 +1,4 @@
-// The time of day in the room. It moves the sun, and never a mirror.
+// The time of day in the room. It moves the sun, and never a mirror, as app.stet claims.
 import ./motion
 import ./rules/sun { Time }
 

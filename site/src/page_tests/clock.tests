@@ -1,4 +1,4 @@
-import test_tabs { becomes_true, wait }
+import test_tabs { becomes_true, css, wait }
 import ./player { camera_of, drag, fresh, is_lit, matches, open_page, place, time_shown }
 import ../rules/space { point }
 import ../rules/sun
@@ -41,4 +41,25 @@ test "picking up a shard while the clock is being wound takes it to the very hou
   stand = camera_of(tab).from_sill(fresh("Kite").puzzle.shards[0].pivot)
   drag(tab, stand, stand + point(0.0, -200.0))
   expect time_shown(tab) == "11:00"
+}
+
+test "no use of the clock moves a mirror, even one that's near enough to settle" {
+  tab = open_page()
+  tab.set_frame_rate(10)
+  place(tab, fresh("Kite"), 0)
+  tab.press("up")
+  wait(500ms)
+  (dials, saved) = (tab.texts(css(".reading")), tab.stored(:local, "sunlight"))
+  expect dials.size == 3 and saved is not none and matches(tab) != ["100%"]
+
+  tab.type("Time of day", "{sun.at(15, 0)}")
+  expect time_shown(tab) == "15:00" and tab.texts(css(".reading")) == dials
+  tab.click("Kite at 11:00")
+  wait(1s)
+  expect time_shown(tab) == "11:00" and tab.texts(css(".reading")) == dials
+  tab.press("p")
+  wait(3s)
+  expect time_shown(tab) != "11:00" and tab.texts(css(".reading")) == dials
+  expect becomes_true(10s, () => tab.is_visible("Let the clock run"))
+  expect tab.texts(css(".reading")) == dials and tab.stored(:local, "sunlight") == saved
 }

@@ -1,4 +1,6 @@
 import random
+import ./cutting
+import ./levels
 import ./polygon { rectangle }
 import ./space { point, vector }
 import ./tracer
@@ -57,4 +59,46 @@ test "any settings can be cast at any hour" (first: Setting, second: Setting, ti
     patch = found else continue
     expect lit_area(found) <= patch.whole.area() * 1.0001
   }
+}
+
+// Tries a spot in each piece of each patch, and spots on both sides of each corner of its outline.
+fn agrees_with_rays(shards: [Shard], settings: [Setting], time: Time) -> Bool {
+  for i, found in cast(shards, settings, time) {
+    patch = found else continue
+    var spots = patch.pieces.map(piece => piece.center())
+    for corner in patch.whole.corners {
+      for share in [0.31, 0.67, 0.99, 1.01] { spots.push(patch.whole.center().mix(corner, share)) }
+    }
+
+    for spot in spots {
+      if patch.covers(spot) != tracer.is_lit_by(i, shards, settings, time, spot) { return false }
+    }
+  }
+
+  true
+}
+
+test "rays agree on a level's sill, with some shards aimed and some turned anyhow" (
+  seed: u32,
+  time: Time,
+) {
+  set_time_limit(120s)
+  var rng = random.new(seed)
+  shards = cutting.puzzle_of(levels.all[rng.below(levels.all.size)].drawings).shards
+  settings = shards.map(shard => {
+    target = point(rng.float() - 0.5, rng.float() - 0.5) * 60.0
+    aimed = mirror.aim(shard.pivot, sun.ray(time), target, rng.below(360))
+    askew = aimed.nudged(tilt: rng.below(16_000) - 8000, lean: rng.below(16_000) - 8000)
+    if rng.below(3) == 0 { askew } else { aimed }
+  })
+
+  expect agrees_with_rays(shards, settings, time)
+}
+
+test "a shard that's edge on to the sun throws no patch and no shadow" {
+  shards = [square_at(0.0, -60.0, 80.0), square_at(1.0, -44.0, 92.0)]
+  settings = [Setting {}, Setting { tilt: -5500 }.nudged(lean: each(0, -3130, 5510), spin: 269)]
+  [lower, upper] = cast(shards, settings, sun.noon) else panic("not two patches")
+  expect lower?.is_blocked() == false and upper is none
+  expect agrees_with_rays(shards, settings, sun.noon)
 }

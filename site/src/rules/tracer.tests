@@ -27,6 +27,9 @@ fn turn(v: Vector, setting: Setting) -> Vector {
 // Where a ray that leaves `from` strikes a shard.
 fn strike(shard: Shard, setting: Setting, from: Vector, direction: Vector) -> Vector? {
   normal = turn(vector(0.0, 1.0, 0.0), setting)
+
+  // A ray that runs along the glass never meets it.
+  if direction.dot(normal).abs() < 1e-12 { return none }
   distance = (shard.pivot - from).dot(normal) / direction.dot(normal)
   if not (distance > 0.0) { return none }
   hit = from + direction * distance

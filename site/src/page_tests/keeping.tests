@@ -1,8 +1,33 @@
 // Nothing that a player has made is lost.
-import test_tabs { css }
-import ./player { fresh, open_level, open_page, place }
+import random
+import test_tabs { BrowserTab, css, open_blank_tab, wait }
+import ./player { Move, dials, fresh, make, open_level, open_page, place, time_shown }
+import ../rules/gift { Gift }
+import ../rules/place as sites { Place }
+import ../rules/sun
 
 with test_tabs
+
+const two_shards = "43200_x_x_-1258.900.120_-900.0.30_x_x_x"
+
+const places: List<Place> = [
+  :level(1),
+  :studio,
+  :sent(Gift.read(two_shards) else panic("the code is damaged")),
+]
+
+fn open_place(chosen: Place, browser: Str = "tab") -> BrowserTab {
+  tab = open_blank_tab(browser: browser)
+  tab.resize(1280, 800)
+  tab.visit(if chosen is :sent(present) { "/?picture={present.code()}" } else { "/" })
+  wait(50ms)
+  if chosen is not :sent(_) {
+    tab.click("Levels")
+    tab.click(chosen.key())
+  }
+
+  tab
+}
 
 test "shards that were placed in one tab aren't scattered by a move in another" {
   game = fresh("Sailboat")
@@ -12,4 +37,54 @@ test "shards that were placed in one tab aren't scattered by a move in another" 
   second.click("Shard 1")
   first.reload()
   expect first.count(css(".picker .home")) == 2
+}
+
+test "moves that are shared between two tabs come to the same as they would in one" {
+  set_time_limit(120s)
+  number = each(0..places.size)
+  (chosen, puzzle) = (places[number], places[number].puzzle())
+  (pair, alone) = ([open_place(chosen), open_place(chosen)], open_place(chosen, browser: "alone"))
+  var rng = random.new(number)
+  for _ in 0..10 {
+    (shard, move) = (rng.below(2), Move.all[rng.below(Move.all.size)])
+    for tab in [pair[rng.below(2)], alone] { make(tab, puzzle, shard, move) }
+    wait(500ms)
+  }
+
+  pair[1].reload()
+  expect pair.all(tab => dials(tab) == dials(alone))
+}
+
+test "Undo can't erase another tab's move, and outlasts a move in another puzzle" {
+  (first, second) = (open_place(:level(1)), open_place(:level(1)))
+  elsewhere = open_place(:level(0))
+  for tab in [first, elsewhere] {
+    tab.press("e")
+    wait(500ms)
+  }
+
+  expect first.is_enabled("Undo")
+  second.press("e")
+  wait(500ms)
+  expect first.is_disabled("Undo")
+}
+
+test "a picture that's made in another tab's studio shows at its own hour" {
+  (first, second) = (open_place(:studio), open_place(:studio))
+  first.type("Time of day", "{sun.at(14, 0)}")
+  first.press("e")
+  wait(500ms)
+  expect time_shown(second) == "14:00"
+}
+
+test "the studio keeps its picture when the browser can't save it" {
+  tab = open_place(:studio)
+  make(tab, gift.studio(), 0, :spin_key)
+  wait(500ms)
+  tab.set_storage_full(true)
+  make(tab, gift.studio(), 0, :drag)
+  made = dials(tab)
+  tab.click("Sound")
+  wait(50ms)
+  expect dials(tab) == made
 }

@@ -7,7 +7,8 @@ import ../rules/game { Game }
 import ../rules/levels
 import ../rules/light { Mirror }
 import ../rules/mirror { Setting }
-import ../rules/space { Point }
+import ../rules/puzzle { Puzzle }
+import ../rules/space { Point, point }
 import ../rules/sun { Time }
 
 pub fn room() -> Text { css("canvas") }
@@ -89,4 +90,35 @@ pub fn place(tab: BrowserTab, game: Game, shard: Int) {
 
   knob = ring_at(game, shard, Setting { ..solution, spin: start.spin }, time).knob
   drag(tab, lens.from_wall(knob), lens.from_wall(goal.knob))
+}
+
+fn select(tab: BrowserTab, shard: Int) { tab.click(css(".picker button", text: "{shard + 1}")) }
+
+// The tilt, lean and spin of every shard.
+pub fn dials(tab: BrowserTab) -> List<Text> {
+  var readings = List<Text>()
+  for shard in reverse 0..tab.count(css(".picker button")) {
+    select(tab, shard)
+    readings.insert(0, tab.texts(css(".reading")).join(" "))
+  }
+
+  readings
+}
+
+// Each of the ways to turn a shard.
+pub type Move = aim_key | spin_key | wheel | dial | drag
+
+// This doesn't wait for a move to end.
+pub fn make(tab: BrowserTab, puzzle: Puzzle, shard: Int, move: Move) {
+  select(tab, shard)
+  match move {
+    :aim_key => tab.press("up")
+    :spin_key => tab.press("e")
+    :wheel => tab.scroll_by(room(), 0.0, 100.0)
+    :dial => tab.press_in("Lean", "right")
+    :drag => {
+      stand = camera_of(tab).from_sill(puzzle.shards[shard].pivot)
+      drag(tab, stand, stand + point(10.0, -20.0))
+    }
+  }
 }

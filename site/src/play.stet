@@ -58,6 +58,21 @@ fn resume(chosen: Place) -> Game {
 
 task set_the_clock { clock.set(@hours[0]) }
 
+live saved_settings = saves.settings_of(@place.key())
+
+// Another tab may have the same puzzle open. Its moves are taken up here, or the next move or Undo
+// in this tab would save the older mirrors over them.
+task follow_other_tabs {
+  restart on @saved_settings
+
+  known = @move?.before else @game.settings
+  if @saved_settings.size != known.size or @saved_settings == known { return }
+  cancel_move()
+  @game = resume(@place)
+  @history.clear()
+  if @place == :studio { clock.set(@hours[0]) }
+}
+
 pub fn open(chosen: Place) {
   finish_move()
   @game = resume(chosen)

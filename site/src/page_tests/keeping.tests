@@ -88,3 +88,12 @@ test "the studio keeps its picture when the browser can't save it" {
   wait(50ms)
   expect dials(tab) == made
 }
+
+test "Undo brings back a picture that was made at 14:00, after the studio is started over" {
+  tab = open_place(:studio)
+  tab.type("Time of day", "{sun.at(14, 0)}")
+  make(tab, gift.studio(), 0, :drag)
+  tab.click("Start over")
+  tab.click("Undo")
+  expect time_shown(tab) == "14:00"
+}

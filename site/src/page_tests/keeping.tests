@@ -97,3 +97,36 @@ test "Undo brings back a picture that was made at 14:00, after the studio is sta
   tab.click("Undo")
   expect time_shown(tab) == "14:00"
 }
+
+test "in the studio, each Undo brings back the picture from before a step, and that's what's saved" {
+  set_time_limit(120s)
+  tab = open_place(:studio)
+  var rng = random.new(each(1, 2)), pictures = List<(Text, List<Text>)>()
+  starts_over_at = 2 + rng.below(3)
+  for step in 0..6 {
+    pictures.push((time_shown(tab), dials(tab)))
+    tab.type("Time of day", "{sun.morning + rng.below(97) * 300}")
+    if step == starts_over_at {
+      tab.click("Start over")
+    } else {
+      make(tab, gift.studio(), rng.below(7), Move.all[rng.below(Move.all.size)])
+    }
+  }
+
+  for picture in reverse pictures[1..] {
+    tab.type("Time of day", "{sun.morning + rng.below(97) * 300}")
+    tab.click("Undo")
+    expect (time_shown(tab), dials(tab)) == picture
+  }
+
+  tab.reload()
+  expect (time_shown(tab), dials(tab)) == pictures[1]
+}
+
+test "in a level, Undo leaves the clock alone" {
+  tab = open_place(:level(1))
+  make(tab, fresh("Sailboat").puzzle, 0, :drag)
+  tab.type("Time of day", "{sun.at(14, 0)}")
+  tab.click("Undo")
+  expect time_shown(tab) == "14:00"
+}

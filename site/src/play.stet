@@ -24,8 +24,11 @@ pub var held: Grip? = none
 // selected shard then was from its place.
 data Move { before: List<Setting>, gap: F64 }
 
+// What Undo goes back to. In the studio a step changes the picture's hour too.
+data Version { settings: List<Setting>, hour: Time }
+
 var move: Move? = none
-var history = undo.History<List<Setting>>.new()
+var history = undo.History<Version>.new()
 
 pub live puzzle = @game.puzzle
 pub live are_home = List.filled_by(@game.settings.size, shard => @game.is_home(shard))
@@ -131,7 +134,7 @@ pub fn finish_move() {
   if @game.settings == made.before { return }
   if @game.is_home(@selected) { cheer.settled(@are_home.count(it => it)) }
   if @is_won and not game.is_won(@puzzle.matches(made.before)) { cheer.won() }
-  @history.record(made.before)
+  @history.record(version(made.before))
   save()
 }
 
@@ -140,6 +143,9 @@ pub fn cancel_move() {
   if @move.take() is some(made) { @game.restore(made.before) }
 }
 
+// This has the hour that was last saved, so it's to be called before a step is.
+fn version(settings: [Setting]) -> Version { Version { settings, hour: @hours[0] } }
+
 fn save() {
   saves.keep(@place.key(), @game.settings, clock.time, @is_won)
 }
@@ -147,9 +153,10 @@ fn save() {
 pub fn take_back() {
   if @move is not none { return cancel_move() }
   @held = none
-  var settings = copy @game.settings
-  if not @history.undo(edit settings) { return }
-  @game.restore(settings)
+  var earlier = version(@game.settings)
+  if not @history.undo(edit earlier) { return }
+  @game.restore(earlier.settings)
+  if @place == :studio { clock.set(earlier.hour) }
   save()
 }
 
@@ -158,7 +165,7 @@ pub fn start_over() {
   finish_move()
   before = copy @game.settings
   @game = Game(@game.puzzle)
-  if @game.settings != before { @history.record(before) }
+  if @game.settings != before { @history.record(version(before)) }
   clock.set(game.opening_time(@game.puzzle))
   save()
 }

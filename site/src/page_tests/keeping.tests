@@ -130,3 +130,16 @@ test "in a level, Undo leaves the clock alone" {
   tab.click("Undo")
   expect time_shown(tab) == "14:00"
 }
+
+test "six seconds of steady keys aren't lost to a reload just after the last" {
+  tab = open_page()
+  tab.set_frame_rate(10)
+  for _ in 0..30 {
+    tab.press("right")
+    wait(200ms)
+  }
+
+  reached = tab.texts(css(".reading"))
+  tab.reload()
+  expect tab.texts(css(".reading")) == reached
+}

@@ -143,3 +143,14 @@ test "six seconds of steady keys aren't lost to a reload just after the last" {
   tab.reload()
   expect tab.texts(css(".reading")) == reached
 }
+
+test "a move of any kind is kept, however soon the page is left" {
+  set_time_limit(120s)
+  (move, closes) = (Move.all[each(0..Move.all.size)], each(false, true))
+  tab = open_place(:studio)
+  before = tab.texts(css(".reading"))
+  make(tab, gift.studio(), 0, move)
+  after = tab.texts(css(".reading"))
+  if closes { tab.close() } else { tab.reload() }
+  expect after != before and open_page().texts(css(".reading")) == after
+}

@@ -124,6 +124,14 @@ pub action nudge(to: Setting) {
   if @held is none { finish_move() }
 }
 
+// A move is saved as it ends, so one that's under way ends before the page goes.
+task finish_on_leaving {
+  loop {
+    await Window.wait_for(["pagehide"])
+    finish_move()
+  }
+}
+
 pub fn finish_move() {
   was_dragged = @held.take() is not none
   made = @move.take() else return

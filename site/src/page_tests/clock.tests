@@ -63,3 +63,14 @@ test "no use of the clock moves a mirror, even one that's near enough to settle"
   expect becomes_true(10s, () => tab.is_visible("Let the clock run"))
   expect tab.texts(css(".reading")) == dials and tab.stored(:local, "sunlight") == saved
 }
+
+// The kite's patch starts at -39,3.
+test "an arrow key that's pressed while a hint winds the clock moves the patch only a little" {
+  tab = open_page()
+  tab.type("Time of day", "{sun.morning}")
+  tab.click("Hint")
+  wait(200ms)
+  tab.press("up")
+  wait(50ms)
+  expect time_shown(tab) == "11:00" and is_lit(tab, point(-39.0, 4.0))
+}

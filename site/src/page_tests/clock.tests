@@ -1,5 +1,7 @@
 import test_tabs { becomes_true, css, wait }
-import ./player { camera_of, drag, fresh, is_lit, matches, open_page, place, time_shown }
+import ./player {
+  Move, camera_of, dials, drag, fresh, is_lit, make, matches, open_page, place, time_shown,
+}
 import ../rules/space { point }
 import ../rules/sun
 
@@ -49,19 +51,19 @@ test "no use of the clock moves a mirror, even one that's near enough to settle"
   place(tab, fresh("Kite"), 0)
   tab.press("up")
   wait(500ms)
-  (dials, saved) = (tab.texts(css(".reading")), tab.stored(:local, "sunlight"))
-  expect dials.size == 3 and saved is not none and matches(tab) != ["100%"]
+  (readings, saved) = (tab.texts(css(".reading")), tab.stored(:local, "sunlight"))
+  expect readings.size == 3 and saved is not none and matches(tab) != ["100%"]
 
   tab.type("Time of day", "{sun.at(15, 0)}")
-  expect time_shown(tab) == "15:00" and tab.texts(css(".reading")) == dials
+  expect time_shown(tab) == "15:00" and tab.texts(css(".reading")) == readings
   tab.click("Kite at 11:00")
   wait(1s)
-  expect time_shown(tab) == "11:00" and tab.texts(css(".reading")) == dials
+  expect time_shown(tab) == "11:00" and tab.texts(css(".reading")) == readings
   tab.press("p")
   wait(3s)
-  expect time_shown(tab) != "11:00" and tab.texts(css(".reading")) == dials
+  expect time_shown(tab) != "11:00" and tab.texts(css(".reading")) == readings
   expect becomes_true(10s, () => tab.is_visible("Let the clock run"))
-  expect tab.texts(css(".reading")) == dials and tab.stored(:local, "sunlight") == saved
+  expect tab.texts(css(".reading")) == readings and tab.stored(:local, "sunlight") == saved
 }
 
 // The kite's patch starts at -39,3.
@@ -73,4 +75,22 @@ test "an arrow key that's pressed while a hint winds the clock moves the patch o
   tab.press("up")
   wait(50ms)
   expect time_shown(tab) == "11:00" and is_lit(tab, point(-39.0, 4.0))
+}
+
+test "a move that's made while the clock is being wound is the one that it would be afterward" {
+  set_time_limit(120s)
+  move = Move.all[each(0..Move.all.size)]
+  tab = open_page()
+  var outcomes = List<List<Text>>()
+  for (from, pause) in [(sun.morning, 1s), (sun.morning, 200ms), (sun.at(13, 0), 200ms)] {
+    tab.type("Time of day", "{from}")
+    tab.click("Kite at 11:00")
+    wait(pause)
+    expect (time_shown(tab) == "11:00") == (pause == 1s)
+    make(tab, fresh("Kite").puzzle, 0, move)
+    outcomes.push([time_shown(tab)] + dials(tab))
+    tab.click("Undo")
+  }
+
+  expect outcomes[1] == outcomes[0] and outcomes[2] == outcomes[0]
 }

@@ -1,5 +1,6 @@
 // Playing from the keyboard.
 import widgets/shortcuts { Command }
+import ./clock
 import ./play
 import ./rules/space { point }
 import ./stage
@@ -37,6 +38,8 @@ pub fn press(event: KeyEvent) {
   deed = @listener.press(event, commands) else return
   match deed {
     :move(x, y) => {
+      // A clock that's being wound jumps to its hour, which is the one to aim for.
+      clock.halt()
       sight = stage.sight()
       spot = sight.spot_of(play.selected) else point(0.0, 0.0)
       play.nudge(sight.aimed_at(play.selected, spot + point(x, y)))

@@ -101,7 +101,6 @@ pub fn select(shard: Int) {
 }
 
 pub fn grab(grip: Grip) {
-  clock.halt()
   select(grip.shard)
   @held = grip
 }

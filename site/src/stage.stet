@@ -68,7 +68,12 @@ fn grip_under(event: PointerEvent) -> grip.Grip? {
 // A second finger is ignored while the first holds something.
 fn pick_up(event: PointerEvent) {
   if event.button != 0 or play.held is not none { return }
-  play.grab(grip_under(event) else return)
+  seen = grip_under(event) else return
+
+  // A clock that's being wound jumps to its hour, so the grip is measured again there. If that
+  // carries a patch from under the pointer, it comes back as it's dragged.
+  clock.halt()
+  play.grab(if grip_under(event) is some(now) and now.shard == seen.shard { now } else { seen })
   @press = Press { pointer: event.id, start: point(event.x, event.y) }
 }
 

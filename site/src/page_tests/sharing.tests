@@ -53,6 +53,16 @@ test "a picture in which a shard blocks another can't be sent" {
   expect tab.is_disabled("Copy a link") and tab.is_disabled("Try it")
 }
 
+test "a picture can't be sent while it's blocked by a shard that it doesn't use" {
+  tab = open_level("Studio")
+  for (dial, value) in [("Tilt", "-610"), ("Lean", "3170"), ("Spin", "205")] {
+    tab.type(dial, value)
+  }
+
+  expect tab.is_visible("Shard 2 is blocking the light of shard 1.")
+  expect tab.is_disabled("Copy a link") and tab.is_disabled("Try it")
+}
+
 test "Back goes from trying a picture to the studio, at the hour when it was made" {
   tab = open_level("Studio")
   bring(tab, 0, point(-10.0, 8.0))

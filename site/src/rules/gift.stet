@@ -33,6 +33,17 @@ pub data Gift { time: Time, settings: List<Setting?> }
 
 // A picture uses the shards that are aimed into the frame.
 pub fn Gift.of(game: Game, time: Time) -> Gift {
+  claim if succeeds {
+    result.time == time and result.settings.size == game.settings.size
+  }
+
+  // Each shard that's sent is set as it is on the sill, and its maker sees the whole of its patch.
+  claim if succeeds {
+    every i, setting in result.settings {
+      setting is none or (setting == game.settings[i] and game.patches(time)[i]?.blocker is none)
+    }
+  }
+
   settings = List.filled_by(game.settings.size, i => {
     is_used = is_in_frame(game.puzzle.shards[i], game.settings[i], time)
     if is_used { some(game.settings[i]) } else { none }

@@ -49,6 +49,39 @@ test "a friend can win any gift by aiming and spinning, and starts unsolved" (
   expect friend.matches() == [100]
 }
 
+// A studio in which about half of the shards have been aimed at the frame, or just beside it.
+fn half_aimed(seed: u32, time: Time) -> Game {
+  var rng = random.new(seed), sill = Game(studio())
+  for i in 0..7 {
+    if rng.below(2) == 0 { continue }
+    sill.set(i, Setting { spin: rng.below(360) })
+    sill.aim(i, point(rng.float() - 0.5, rng.float() - 0.5) * point(70.0, 58.0), time)
+  }
+
+  sill
+}
+
+test "a link's target is the light that its maker saw from the shards that it uses" (
+  seed: u32,
+  time: Time,
+) {
+  set_time_limit(120s)
+  sill = half_aimed(seed, time)
+  present = Gift.of(sill, time)
+  sent = (Gift.read(present.code()) else panic("the link is refused")).puzzle(
+    studio().shards
+  ) catch _ {
+    return
+  }
+
+  var seen = List<light.Patch>()
+  for i, found in sill.patches(time) {
+    if present.settings[i] is not none and found is some(patch) { seen.push(patch) }
+  }
+
+  expect brightness.match_percent(brightness.measure(seen), sent.pictures[0].target) == 100
+}
+
 // If this fails, links that people have already sent show another picture.
 test "the studio's shards haven't changed" {
   expect studio().solution.map(it => it.spin) == [48, 61, 234, 240, 101, 269, 46]

@@ -5,8 +5,10 @@ import router
 import widgets/toasts
 import ./clock
 import ./play
+import ./rules/game { Game }
 import ./rules/gift { Gift }
 import ./rules/puzzle { Flaw }
+import ./rules/sun { Time }
 
 live code_in_address = router.query("picture")
 
@@ -37,9 +39,21 @@ fn flaw_of(present: Gift) -> Flaw? {
   none
 }
 
+type Offer = ready(Gift) | refused(Flaw)
+
+fn offer_of(sill: Game, time: Time) -> Offer {
+  present = Gift.of(sill, time) catch flaw { return :refused(flaw) }
+  if flaw_of(present) is some(flaw) { :refused(flaw) } else { :ready(present) }
+}
+
 table excuse(flaw: Flaw) -> Str {
   :dark    => "Aim a patch into the frame first."
   :blocked => "One shard is blocking another, so this can't be a puzzle yet."
+}
+
+fn describe(present: Gift) -> Text {
+  used = present.settings.count(setting => setting is not none)
+  "The puzzle will have {used.with_noun("shard", "shards")}."
 }
 
 action copy_link(code: Text) {
@@ -53,24 +67,22 @@ action copy_link(code: Text) {
 }
 
 pub view ShareControls() {
-  live present = Gift.of(play.game, clock.time)
-  live flaw = flaw_of(@present)
-  live used = @present.settings.count(setting => setting is not none)
+  live offer = offer_of(play.game, clock.time)
+  live code: Text? = if @offer is :ready(present) { present.code() } else { none }
 
   <div class="share">
     <div class="row">
-      <button class="primary" disabled={@flaw is not none} on.click={copy_link(@present.code())}>
+      <button class="primary" disabled={@code is none} on.click={copy_link(@code else return)}>
         <Icon name={icons.link}/>"Copy a link"
       </button>
-      <button disabled={@flaw is not none} on.click={router.push("/?picture={@present.code()}")}>
+      <button disabled={@code is none} on.click={router.push("/?picture={@code else return}")}>
         "Try it"
       </button>
     </div>
     <p class="note">
-      if @flaw is some(flaw) {
-        {excuse(flaw)}
-      } else {
-        "The puzzle will have {@used.with_noun("shard", "shards")}."
+      match @offer {
+        :ready(present) => "{describe(present)}"
+        :refused(flaw) => "{excuse(flaw)}"
       }
     </p>
   </div>

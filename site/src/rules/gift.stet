@@ -31,7 +31,8 @@ pub fn studio() -> Puzzle {
 // It has an entry for each of the studio's shards, which is none if the picture doesn't use it.
 pub data Gift { time: Time, settings: List<Setting?> }
 
-// A picture uses the shards that are aimed into the frame.
+// A picture uses the shards that are aimed into the frame. Any shard may block those, even one that
+// isn't sent.
 pub fn Gift.of(game: Game, time: Time) -> Gift {
   claim if succeeds {
     result.time == time and result.settings.size == game.settings.size
@@ -44,10 +45,19 @@ pub fn Gift.of(game: Game, time: Time) -> Gift {
     }
   }
 
-  settings = List.filled_by(game.settings.size, i => {
+  // A spare shard's own light may be blocked, and that's no reason to refuse.
+  claim if fails {
+    any i, found in game.patches(time) {
+      found?.blocker is not none and is_in_frame(game.puzzle.shards[i], game.settings[i], time)
+    }
+  }
+
+  var settings = List<Setting?>()
+  for i, found in game.patches(time) {
     is_used = is_in_frame(game.puzzle.shards[i], game.settings[i], time)
-    if is_used { some(game.settings[i]) } else { none }
-  })
+    if is_used and found?.blocker is not none { fail Flaw.blocked }
+    settings.push(if is_used { some(game.settings[i]) } else { none })
+  }
 
   Gift { time, settings }
 }

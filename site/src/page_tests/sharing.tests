@@ -63,6 +63,15 @@ test "a picture can't be sent while it's blocked by a shard that it doesn't use"
   expect tab.is_disabled("Copy a link") and tab.is_disabled("Try it")
 }
 
+test "the studio says so when a patch that hangs into the frame won't be sent" {
+  tab = open_level("Studio")
+  bring(tab, 2, point(0.0, 0.0))
+  bring(tab, 0, point(0.0, 25.0))
+  expect is_lit(tab, point(1.0, 20.0))
+  expect share_note(tab)
+    == "The puzzle will have 1 shard. It leaves out shard 1, which is aimed outside the frame."
+}
+
 test "Back goes from trying a picture to the studio, at the hour when it was made" {
   tab = open_level("Studio")
   bring(tab, 0, point(-10.0, 8.0))

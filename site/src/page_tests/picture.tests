@@ -1,7 +1,6 @@
 // These read the canvas and the match back, and compare them with answers found in another way.
-import json
-import test_tabs { BrowserTab, open_blank_tab, wait }
-import ./player { color_at, fresh, is_lit, matches, ring_at }
+import test_tabs { wait }
+import ./player { color_at, fresh, is_lit, matches, open_saved, ring_at }
 import ../rules/game { Game }
 import ../rules/space { Point, heading, point }
 import ../rules/sun { Time }
@@ -14,16 +13,6 @@ const light_colors = [
   (237, 168, 96), (254, 222, 137), (255, 242, 168), (255, 250, 191), (255, 253, 207),
   (255, 254, 220), (255, 255, 229), (255, 255, 236),
 ]
-
-fn open_saved(title: Str, game: Game) -> BrowserTab {
-  tab = open_blank_tab()
-  tab.resize(1280, 800)
-  record = "\{\"{title}\":\{\"settings\":{json.encode(game.settings)}}}"
-  tab.store(:local, "sunlight", "\{\"last_played\":\"{title}\",\"records\":{record}}")
-  tab.visit("/")
-  wait(50ms)
-  tab
-}
 
 fn solved(title: Str) -> Game {
   var game = fresh(title)

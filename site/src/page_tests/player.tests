@@ -1,4 +1,5 @@
 // Helpers for the page tests, which play with the pointer as a person does.
+import json
 import test_tabs { BrowserTab, css, open_blank_tab, wait }
 import ../camera { Camera }
 import ../grip
@@ -25,6 +26,16 @@ pub fn open_level(title: Str) -> BrowserTab {
   tab = open_page()
   tab.click("Levels")
   tab.click(title)
+  tab
+}
+
+pub fn open_saved(title: Str, game: Game) -> BrowserTab {
+  tab = open_blank_tab()
+  tab.resize(1280, 800)
+  record = "\{\"{title}\":\{\"settings\":{json.encode(game.settings)}}}"
+  tab.store(:local, "sunlight", "\{\"last_played\":\"{title}\",\"records\":{record}}")
+  tab.visit("/")
+  wait(50ms)
   tab
 }
 

@@ -1,9 +1,12 @@
+import random
 import test_tabs { BrowserTab, css, open_blank_tab, wait }
 import ./player {
-  camera_of, drag, is_lit, matches, open_level, open_page, place, ring_at, time_shown,
+  camera_of, drag, is_lit, matches, open_level, open_page, open_saved, place, ring_at, time_shown,
 }
+import ../rules/brightness
 import ../rules/game { Game }
 import ../rules/gift { Gift }
+import ../rules/light
 import ../rules/space { Point, point }
 import ../rules/sun
 
@@ -70,6 +73,25 @@ test "the studio says so when a patch that hangs into the frame won't be sent" {
   expect is_lit(tab, point(1.0, 20.0))
   expect share_note(tab)
     == "The puzzle will have 1 shard. It leaves out shard 1, which is aimed outside the frame."
+}
+
+test "each shard that lights the frame is either sent or named, and no other is" {
+  set_time_limit(120s)
+  var rng = random.new(each(0..6)), sill = Game(gift.studio())
+  for shard in 0..7 {
+    // The first is in the frame, and the rest are about its edge.
+    edge = point(F64(rng.below(3) - 1) * 30.0, 24.0) + point(rng.float(), rng.float()) * 16.0 - 4.0
+    sill.aim(shard, if shard == 0 { point(0.0, 10.0) } else { edge }, sun.noon)
+  }
+
+  tab = open_saved("Studio", sill)
+  tab.click("Copy a link")
+  present = Gift.read((tab.copied() else "").cut('=').1 else "") else panic("there's no link")
+  warning = share_note(tab).cut('.').1 else ""
+  for shard, patch in sill.patches(sun.noon) {
+    lights_frame = brightness.measure(light.thrown([patch])).any(level => level > 0)
+    expect warning.contains("{shard + 1}") == (lights_frame and present.settings[shard] is none)
+  }
 }
 
 test "Back goes from trying a picture to the studio, at the hour when it was made" {

@@ -51,9 +51,14 @@ table excuse(flaw: Flaw) -> Str {
   :blocked => "One shard is blocking another, so this can't be a puzzle yet."
 }
 
-fn describe(present: Gift) -> Text {
+fn describe(present: Gift, sill: Game) -> Text {
   used = present.settings.count(setting => setting is not none)
-  "The puzzle will have {used.with_noun("shard", "shards")}."
+  size = "The puzzle will have {used.with_noun("shard", "shards")}."
+  numbers = present.left_out(sill).map(shard => "{shard + 1}")
+  last = numbers.last() else return size
+  others = numbers[..numbers.size - 1].join(", ")
+  named = if others.is_empty() { "shard {last}, which is" } else { "shards {others} and {last}, which are" }
+  "{size} It leaves out {named} aimed outside the frame."
 }
 
 action copy_link(code: Text) {
@@ -81,7 +86,7 @@ pub view ShareControls() {
     </div>
     <p class="note">
       match @offer {
-        :ready(present) => "{describe(present)}"
+        :ready(present) => "{describe(present, play.game)}"
         :refused(flaw) => "{excuse(flaw)}"
       }
     </p>

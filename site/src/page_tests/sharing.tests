@@ -30,7 +30,10 @@ test "a picture from the studio is a puzzle for a friend, with just the shards t
   expect tab.is_disabled("Copy a link") and share_note(tab) == "Aim a patch into the frame first."
   bring(tab, 0, point(-5.0, 8.0))
   bring(tab, 6, point(5.0, 8.0))
-  expect share_note(tab) == "The puzzle will have 2 shards."
+
+  // The third patch starts with its tip in the frame.
+  expect share_note(tab)
+    == "The puzzle will have 2 shards. It leaves out shard 3, which is aimed outside the frame."
   tab.click("Copy a link")
   expect tab.is_visible("The link is copied.")
   code = (tab.copied() else "").cut('=').1 else panic("the link has no code")
@@ -69,10 +72,13 @@ test "a picture can't be sent while it's blocked by a shard that it doesn't use"
 test "the studio says so when a patch that hangs into the frame won't be sent" {
   tab = open_level("Studio")
   bring(tab, 2, point(0.0, 0.0))
+  expect share_note(tab) == "The puzzle will have 1 shard."
   bring(tab, 0, point(0.0, 25.0))
   expect is_lit(tab, point(1.0, 20.0))
   expect share_note(tab)
     == "The puzzle will have 1 shard. It leaves out shard 1, which is aimed outside the frame."
+  bring(tab, 6, point(20.0, 25.0))
+  expect share_note(tab).ends_with("shards 1 and 7, which are aimed outside the frame.")
 }
 
 test "each shard that lights the frame is either sent or named, and no other is" {

@@ -62,6 +62,18 @@ pub fn Gift.of(game: Game, time: Time) -> Gift {
   Gift { time, settings }
 }
 
+// The shards that aren't sent, though some of their light falls in the frame.
+pub fn Gift.left_out(self, game: Game) -> List<Int> {
+  var shards = List<Int>()
+  for i, found in game.patches(@time) {
+    pieces = found?.pieces else continue
+    lights_frame = pieces.any(piece => piece.overlap(brightness.frame()) is not none)
+    if lights_frame and @settings[i] is none { shards.push(i) }
+  }
+
+  shards
+}
+
 fn is_in_frame(shard: Shard, setting: Setting, time: Time) -> Bool {
   patch = light.cast([shard], [setting], time)[0] else return false
   brightness.frame().contains(patch.whole.center())

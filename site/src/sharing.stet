@@ -57,7 +57,12 @@ fn describe(present: Gift, sill: Game) -> Text {
   numbers = present.left_out(sill).map(shard => "{shard + 1}")
   last = numbers.last() else return size
   others = numbers[..numbers.size - 1].join(", ")
-  named = if others.is_empty() { "shard {last}, which is" } else { "shards {others} and {last}, which are" }
+  named = if others.is_empty() {
+    "shard {last}, which is"
+  } else {
+    "shards {others} and {last}, which are"
+  }
+
   "{size} It leaves out {named} aimed outside the frame."
 }
 

@@ -88,7 +88,7 @@ pub fn Game.gap_of(self, index: Int) -> F64 {
 // did.
 pub fn Game.settle(edit self, index: Int) -> Bool {
   require 0 <= index < @settings.size
-  claim result == (old @gap_of(index) <= settling_gap)
+  claim result == (old @gap_of(index) <= settling_gap) and identical(@puzzle, old @puzzle)
   claim @settings[index] == if result { @puzzle.solution[index] } else { old @settings[index] }
   claim every i, before in old @settings { i == index or @settings[i] == before }
 

@@ -150,4 +150,11 @@ pub fn throw(face: Face, shape: Polygon, beam: Vector) -> Polygon {
 }
 
 // The patches of those shards that throw one.
-pub fn thrown(patches: [Patch?]) -> List<Patch> { patches.filter_map(patch => patch) }
+pub fn thrown(patches: [Patch?]) -> List<Patch> {
+  // The claims about brightness count these, so no patch may be lost or counted twice.
+  claim every spot: Point {
+    result.count(it => it.covers(spot)) == patches.count(it => it?.covers(spot) else false)
+  }
+
+  patches.filter_map(patch => patch)
+}

@@ -25,6 +25,9 @@ claim never uses Game.restore except [
 
 claim never uses Game.new except [play.resume, panel.ShardControls]
 
+// A link's hour is saved before it's copied, and so whether or not the browser allows that.
+claim before Clipboard.write(_) { play.keep_hour returned _ }
+
 view Page() {
   var shows_gallery = false
   var shows_help = false

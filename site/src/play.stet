@@ -41,7 +41,7 @@ pub live can_undo = @history.can_undo() or @move is not none
 pub live has_ring = not @game.is_home(@selected)
 pub live patches = @game.patches(clock.time)
 
-// The times at which there's a picture to see. In the studio, that's when a mirror was last moved.
+// The times at which there's a picture to see. In the studio, that's the hour that was last saved.
 live hours = if @place == :studio {
   List<Time>.filled(1, saves.time_of(@place.key()) else sun.noon)
 } else {
@@ -61,17 +61,20 @@ fn resume(chosen: Place) -> Game {
 
 task set_the_clock { clock.set(@hours[0]) }
 
-live saved_settings = saves.settings_of(@place.key())
+live saved = version(saves.settings_of(@place.key()))
 
-// Another tab may have the same puzzle open. Its moves are taken up here, or the next move or Undo
-// in this tab would save the older mirrors over them.
+// What this tab last loaded or saved. Anything else that's saved is the work of another tab.
+var known = version(@game.settings)
+
+// Another tab may have the same puzzle open. Its steps are taken up here, or the next move or Undo
+// in this tab would save the older picture over them.
 task follow_other_tabs {
-  restart on @saved_settings
+  restart on @saved
 
-  known = @move?.before else @game.settings
-  if @saved_settings.size != known.size or @saved_settings == known { return }
+  if @saved.settings.size != @game.settings.size or @saved == @known { return }
   cancel_move()
   @game = resume(@place)
+  @known = @saved
   @history.clear()
   if @place == :studio { clock.set(@hours[0]) }
 }
@@ -80,6 +83,7 @@ pub fn open(chosen: Place) {
   finish_move()
   @game = resume(chosen)
   @place = chosen
+  @known = version(@game.settings)
   @selected = 0
   @shows_hint = false
   @history.clear()
@@ -155,6 +159,16 @@ fn version(settings: [Setting]) -> Version { Version { settings, hour: @hours[0]
 
 fn save() {
   saves.keep(@place.key(), @game.settings, clock.time, @is_won)
+  @known = version(@game.settings)
+}
+
+// Stops the clock, and makes what it says the hour of the studio's picture. If that's a change,
+// it's one step, which Undo takes back.
+pub fn keep_hour() {
+  finish_move()
+  clock.halt()
+  if clock.time != @hours[0] { @history.record(version(@game.settings)) }
+  save()
 }
 
 pub fn take_back() {

@@ -20,7 +20,7 @@ pub fn toggle_sound() { @progress.change(it => it.is_muted = not it.is_muted) }
 
 pub fn settings_of(key: Str) -> List<Setting> { @progress.value.records.get(key)?.settings else [] }
 
-// What the clock said at the latest move.
+// What the clock said when the mirrors were last saved.
 pub fn time_of(key: Str) -> Time? { @progress.value.records.get(key)?.time }
 
 pub fn is_won(key: Str) -> Bool { @progress.value.records.get(key)?.is_won else false }

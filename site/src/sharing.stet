@@ -67,7 +67,7 @@ fn describe(present: Gift, sill: Game) -> Text {
 }
 
 action copy_link(code: Text) {
-  skip if running
+  restart if running
 
   if await Clipboard.write("{window.origin}/?picture={code}") {
     toasts.show("The link is copied.", kind: :success)
@@ -78,14 +78,27 @@ action copy_link(code: Text) {
 
 pub view ShareControls() {
   live offer = offer_of(play.game, clock.time)
-  live code: Text? = if @offer is :ready(present) { present.code() } else { none }
+  live is_ready = @offer is :ready(_)
+
+  // A code is given out only with its hour saved, so that the studio comes back to the same one.
+  fn issue_code() -> Text? {
+    play.keep_hour()
+    if @offer is :ready(present) { present.code() } else { none }
+  }
 
   <div class="share">
     <div class="row">
-      <button class="primary" disabled={@code is none} on.click={copy_link(@code else return)}>
+      <button
+        class="primary"
+        disabled={not @is_ready}
+        on.click={copy_link(issue_code() else return)}
+      >
         <Icon name={icons.link}/>"Copy a link"
       </button>
-      <button disabled={@code is none} on.click={router.push("/?picture={@code else return}")}>
+      <button
+        disabled={not @is_ready}
+        on.click={router.push("/?picture={issue_code() else return}")}
+      >
         "Try it"
       </button>
     </div>

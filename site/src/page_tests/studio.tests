@@ -1,12 +1,13 @@
 // The picture that's in the studio stays the one that its maker meant.
 import random
-import test_tabs { BrowserTab, wait }
+import test_tabs { BrowserTab, css, wait }
 import ./player { Move, make, open_level, open_page, time_shown }
 import ../rules/gift
 import ../rules/sun
 
 with test_tabs
 
+const link_at_noon = "43200_-680.1880.98_x_x_x_x_x_x"
 const link_at_12_20 = "44400_-680.1880.98_x_-1191.-563.118_x_x_x_x"
 
 // Shard 1 is aimed into the frame at noon. By 12:20 the sun has carried shard 3 in too.
@@ -17,6 +18,8 @@ fn set_up() -> BrowserTab {
   tab.type("Time of day", "{sun.at(12, 20)}")
   tab
 }
+
+fn slopes(tab: BrowserTab) -> List<Text> { tab.texts(css(".reading"))[..2] }
 
 fn code_in(link: Str) -> Text { link.cut('=').1 else panic("the link has no code") }
 
@@ -36,6 +39,56 @@ test "the link that's copied after Back is the puzzle that was tried" {
   expect try_it(tab) == link_at_12_20
   tab.back()
   expect time_shown(tab) == "12:20" and copy_link(tab) == link_at_12_20
+}
+
+test "setting the clock alone doesn't change the picture's hour" {
+  tab = set_up()
+  tab.reload()
+  expect time_shown(tab) == "12:00" and copy_link(tab) == link_at_noon
+}
+
+test "a link's new hour is one step for Undo, and another tab follows it" {
+  (first, second) = (set_up(), open_page())
+  for _ in 0..2 { expect copy_link(first) == link_at_12_20 }
+  wait(50ms)
+  expect time_shown(second) == "12:20"
+  first.click("Undo")
+  wait(50ms)
+  for tab in [first, second] {
+    expect time_shown(tab) == "12:00" and slopes(tab) == ["-6.8°", "18.8°"]
+  }
+}
+
+test "a link empties another tab's Undo just when it changes the hour" {
+  (first, second) = (set_up(), open_page())
+  expect copy_link(second) == link_at_noon and second.is_disabled("Undo")
+  wait(50ms)
+  expect first.is_enabled("Undo") and time_shown(first) == "12:20"
+  second.type("Time of day", "{sun.at(12, 10)}")
+  _ = try_it(second)
+  wait(50ms)
+  expect first.is_disabled("Undo") and time_shown(first) == "12:10"
+}
+
+test "a link that's copied before a move has ended adds no step to the move's own" {
+  tab = set_up()
+  tab.type("Spin", "5")
+  expect copy_link(tab) == "44400_-680.1880.5_x_-1191.-563.118_x_x_x_x"
+  wait(500ms)
+  tab.click("Undo")
+  expect time_shown(tab) == "12:00" and tab.value("Spin") == "98"
+}
+
+test "copying a link stops the clock, at the very second that a reload comes back to" {
+  tab = set_up()
+  tab.click("Let the clock run")
+  wait(200ms)
+  code = copy_link(tab)
+  expect tab.is_visible("Let the clock run") and not code.starts_with("44400")
+  wait(200ms)
+  expect copy_link(tab) == code
+  tab.reload()
+  expect copy_link(tab) == code
 }
 
 // What a maker may have done last, before asking for a link.

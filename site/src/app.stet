@@ -1,4 +1,5 @@
 import icons { Icon }
+import widgets/dialog
 import widgets/toasts
 import ./gallery { Gallery }
 import ./help { Help }
@@ -24,6 +25,13 @@ claim never uses Game.restore except [
 ]
 
 claim never uses Game.new except [play.resume, panel.ShardControls]
+
+// A picture of the player's own is scattered only once they've agreed.
+claim before play.scatter() {
+  dialog.confirm returned true or play.has_own_picture returned false
+}
+
+claim never uses Game.new except [play.resume, play.scatter]
 
 // A link's hour is saved before it's copied, and so whether or not the browser allows that.
 claim before Clipboard.write(_) { play.keep_hour returned _ }
@@ -70,6 +78,7 @@ view Page() {
     </aside>
     if @shows_gallery { <Gallery on.close={@shows_gallery = false}/> }
     if @shows_help { <Help on.close={@shows_help = false}/> }
+    <dialog.ConfirmDialog/>
     <toasts.ToastList/>
   </main>
 }

@@ -1,6 +1,7 @@
 // The game that's on the sill, and the move that's being made in it.
 import router
 import extra/undo
+import widgets/dialog
 import ./cheer
 import ./clock
 import ./grip { Grip }
@@ -181,14 +182,33 @@ pub fn take_back() {
   save()
 }
 
-// This is one step, which Undo takes back.
-pub fn start_over() {
+pub action start_over() {
+  skip if running
+
   finish_move()
-  before = copy @game.settings
+  if has_own_picture() {
+    agrees = await dialog.confirm(
+      "Scatter your picture?",
+      accept: "Scatter it",
+      decline: "Keep it",
+      is_destructive: true,
+    )
+
+    if not agrees { return }
+  }
+
+  scatter()
+}
+
+pub fn has_own_picture() -> Bool { @place == :studio and not @game.is_at_start() }
+
+// This is one step, which Undo takes back.
+pub fn scatter() {
+  before = version(@game.settings)
   @game = Game(@game.puzzle)
-  if @game.settings != before { @history.record(version(before)) }
   clock.set(game.opening_time(@game.puzzle))
   save()
+  if version(@game.settings) != before { @history.record(before) }
 }
 
 // Outlines the place of the selected shard or, if that's in place, of the next one that isn't.

@@ -94,6 +94,7 @@ test "Undo brings back a picture that was made at 14:00, after the studio is sta
   tab.type("Time of day", "{sun.at(14, 0)}")
   make(tab, gift.studio(), 0, :drag)
   tab.click("Start over")
+  tab.click("Scatter it")
   tab.click("Undo")
   expect time_shown(tab) == "14:00"
 }
@@ -108,6 +109,7 @@ test "in the studio, each Undo brings back the picture from before a step, and t
     tab.type("Time of day", "{sun.morning + rng.below(97) * 300}")
     if step == starts_over_at {
       tab.click("Start over")
+      tab.click("Scatter it")
     } else {
       make(tab, gift.studio(), rng.below(7), Move.all[rng.below(Move.all.size)])
     }

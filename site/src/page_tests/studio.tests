@@ -1,7 +1,7 @@
 // The picture that's in the studio stays the one that its maker meant.
 import random
 import test_tabs { BrowserTab, css, wait }
-import ./player { Move, make, open_level, open_page, time_shown }
+import ./player { Move, dials, make, open_level, open_page, time_shown }
 import ../rules/gift
 import ../rules/sun
 
@@ -133,4 +133,120 @@ test "however the studio came by a link, it gives the same one when it's next op
 
     expect copy_link(tab) == code
   }
+}
+
+const question = "Scatter your picture?"
+
+test "Start over scatters the picture only when that's agreed to, and Undo brings it back" {
+  tab = set_up()
+  _ = copy_link(tab)
+  made = dials(tab)
+  tab.click("Start over")
+  expect tab.is_visible(question) and tab.is_focused("Keep it")
+  tab.press("left")
+  tab.press("escape")
+  expect not tab.is_visible(question) and dials(tab) == made
+  tab.reload()
+  expect copy_link(tab) == link_at_12_20
+
+  tab.click("Start over")
+  tab.click("Scatter it")
+  expect slopes(tab) == ["-7.4°", "9.8°"] and time_shown(tab) == "12:00"
+  tab.click("Undo")
+  expect slopes(tab) == ["-6.8°", "18.8°"] and time_shown(tab) == "12:20"
+}
+
+test "any answer but yes keeps the mirrors and the saved hour, and Undo too if the page stays" {
+  answer = each("keep", "enter", "escape", "reload")
+  tab = set_up()
+  _ = copy_link(tab)
+  tab.type("Time of day", "{sun.at(15, 0)}")
+  saved = tab.stored(:local, "sunlight")
+  tab.click("Start over")
+  match answer {
+    "keep" => tab.click("Keep it")
+    "reload" => tab.reload()
+    else => tab.press(answer)
+  }
+
+  expect not tab.is_visible(question) and tab.stored(:local, "sunlight") == saved
+  if answer != "reload" { tab.click("Undo") }
+  expect slopes(tab) == ["-6.8°", "18.8°"]
+  expect time_shown(tab) == if answer == "reload" { "12:20" } else { "12:00" }
+}
+
+test "a move that hasn't ended when the question is asked is kept, and Escape doesn't drop it" {
+  tab = open_level("Studio")
+  tab.type("Spin", "5")
+  tab.click("Start over")
+  expect tab.is_visible(question)
+  tab.press("escape")
+  tab.reload()
+  expect tab.value("Spin") == "5"
+}
+
+test "no key or wheel moves a shard while the question is open, even after a click outside it" {
+  tab = set_up()
+  made = dials(tab)
+  tab.click("Start over")
+
+  // The room can't hear the wheel from behind a modal dialog.
+  expect tab.count(css("dialog:modal")) == 1
+  for _ in 0..2 {
+    for key in ["left", "up", "q", "n", "e", "ctrl+z"] { tab.press(key) }
+    tab.scroll_by(css("dialog"), 0.0, 100.0)
+    tab.point_at(css("dialog"), -100.0, -100.0)
+    tab.pointer_down()
+    tab.pointer_up()
+  }
+
+  tab.click("Keep it")
+  expect dials(tab) == made
+}
+
+test "the question goes unanswered when Forward opens another puzzle" {
+  tab = set_up()
+  _ = try_it(tab)
+  tab.back()
+  tab.click("Start over")
+  tab.forward()
+  expect tab.is_visible("A gift of light") and not tab.is_visible(question)
+  tab.back()
+  expect copy_link(tab) == link_at_12_20
+}
+
+test "Start over asks nothing in a new studio, or after a move in a level or a sent puzzle" {
+  tab = open_level("Studio")
+  tab.click("Start over")
+  expect not tab.is_visible(question) and tab.is_disabled("Undo")
+  tab.click("Levels")
+  tab.click("Sailboat")
+  for address in ["/", "/?picture={link_at_12_20}"] {
+    tab.visit(address)
+    start = dials(tab)
+    tab.press("e")
+    tab.click("Start over")
+    expect not tab.is_visible(question) and dials(tab) == start
+  }
+}
+
+test "Start over asks after the least turn of any one shard" {
+  tab = open_level("Studio")
+  for shard in 1..=7 {
+    tab.click("Shard {shard}")
+    tab.press_in(["Tilt", "Lean", "Spin"][shard % 3], "right")
+    tab.click("Start over")
+    expect tab.is_visible(question)
+    tab.click("Scatter it")
+  }
+}
+
+test "Undo brings back the hour of a picture that was made with no mirror moved" {
+  tab = open_level("Studio")
+  tab.type("Time of day", "{sun.at(12, 20)}")
+  code = copy_link(tab)
+  tab.click("Start over")
+  expect not tab.is_visible(question) and time_shown(tab) == "12:00"
+  tab.click("Undo")
+  expect copy_link(tab) == code
 }

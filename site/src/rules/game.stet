@@ -26,6 +26,10 @@ fn scattered(puzzle: Puzzle, index: Int) -> Setting {
   mirror.aim(puzzle.shards[index].pivot, sun.ray(opening_time(puzzle)), spot, spin)
 }
 
+pub fn Game.is_at_start(self) -> Bool {
+  @settings == List.filled_by(@settings.size, i => scattered(@puzzle, i))
+}
+
 pub fn opening_time(puzzle: Puzzle) -> Time { puzzle.pictures.first()?.time else sun.noon }
 
 pub fn Game.set(edit self, index: Int, setting: Setting) {

@@ -5,9 +5,10 @@ import ./cheer
 import ./clock
 import ./grip { Sight }
 import ./notice { Notice }
-import ./paint/scene { Scene }
+import ./paint/scene { Scene, Tag }
 import ./paint/wall { Guide }
 import ./play
+import ./rules/brightness
 import ./rules/light
 import ./rules/space { Point, point }
 
@@ -33,6 +34,7 @@ live room = Scene {
   selected: play.selected,
   has_ring: play.has_ring and not clock.is_moving,
   are_home: play.are_home,
+  tags: if clock.is_moving or play.is_won { [] } else { tags() },
   hint: @hint,
   glint: cheer.glint,
   shower: cheer.shower,
@@ -45,6 +47,27 @@ live room = Scene {
     @closeness * 0.5
   },
   warmth: F64(play.nearest.map(i => play.matches[i]) else 60) / 100.0 * @closeness,
+}
+
+// A patch that's part of the picture has no number, and nor has one that's behind the desk. The
+// smallest comes last, so that in a pile the number on top is that of the patch that a press takes.
+fn tags() -> List<Tag> {
+  var found = List<(Tag, F64)>()
+  for shard, thrown in play.patches {
+    patch = thrown else continue
+    spot = patch.whole.center()
+    is_in_picture = if play.place == :studio {
+      not patch.is_blocked() and brightness.frame().contains(spot)
+    } else {
+      play.are_home[shard]
+    }
+
+    if not is_in_picture and spot.y >= camera.desk_level {
+      found.push((Tag { shard, spot }, patch.whole.area()))
+    }
+  }
+
+  found.sorted_by(it => -it.1).map(it => it.0)
 }
 
 live hint = match play.game.home_of(play.selected) {

@@ -1,6 +1,6 @@
 import test_tabs { BrowserTab, css, wait }
 import ./player {
-  camera_of, fresh, is_lit, matches, open_level, open_page, place, point_to, room, time_shown,
+  camera_of, fresh, has_patch, matches, open_level, open_page, place, point_to, room, time_shown,
 }
 import ../rules/mirror { Setting }
 import ../rules/space { point }
@@ -94,7 +94,7 @@ test "Escape or Undo drops a drag, and the pointer then holds nothing" {
   point_to(tab, camera_of(tab).from_wall(point(-39.0, 3.0)))
   tab.pointer_down()
   point_to(tab, camera_of(tab).origin)
-  expect is_lit(tab, point(0.0, 0.0))
+  expect has_patch(tab, point(0.0, 0.0))
   tab.press(each("escape", "ctrl+z"))
   point_to(tab, camera_of(tab).origin + 30.0)
   tab.pointer_up()

@@ -62,6 +62,9 @@ pub fn color_at(tab: BrowserTab, spot: Point) -> (Int, Int, Int) {
 
 pub fn is_lit(tab: BrowserTab, spot: Point) -> Bool { color_at(tab, spot).0 > 200 }
 
+// A patch's number may cover its very middle, so this looks just below that.
+pub fn has_patch(tab: BrowserTab, middle: Point) -> Bool { is_lit(tab, middle - point(0.0, 2.0)) }
+
 pub fn point_to(tab: BrowserTab, pixel: Point) { tab.point_at(room(), pixel.x, pixel.y) }
 
 pub fn drag(tab: BrowserTab, from: Point, to: Point) {

@@ -21,6 +21,9 @@ pub fn draw_selection(pen: Pen, camera: Camera, patch: Polygon, ring: Ring) {
   outline_on_wall(pen, camera, ring.outline)
   stroke(pen, "rgb(30 20 20 / 0.3)", 3.5)
   stroke(pen, "rgb(255 243 196 / 0.7)", 1.5)
+}
+
+pub fn draw_knob(pen: Pen, camera: Camera, ring: Ring) {
   knob = camera.from_wall(ring.knob)
   discs(pen, [knob], 13.5, "rgb(30 20 20 / 0.5)")
   discs(pen, [knob], 12.0, cream)
@@ -42,7 +45,9 @@ pub fn draw_hint(pen: Pen, camera: Camera, place: Polygon) {
   stroke(pen, "rgb(110 230 255)", 3.0)
 }
 
-pub fn draw_number(pen: Pen, at: Point, number: Int, is_home: Bool) {
+// It's put on a whole pixel, so that it looks the same wherever it is.
+pub fn draw_number(pen: Pen, near: Point, number: Int, is_home: Bool) {
+  at = point(near.x.round(), near.y.round())
   discs(pen, [at], 9.0, ink)
   if is_home { discs(pen, [at], 8.0, "#ffd470") }
   pen.font = "600 11px system-ui, sans-serif"

@@ -9,7 +9,11 @@ import ../camera { Camera }
 import ../grip
 import ../rules/light { Mirror, Patch }
 import ../rules/polygon { Polygon }
+import ../rules/space { Point }
 import ../rules/sun { Time }
+
+// A shard's number, at a spot on the wall.
+pub data Tag { shard: Int, spot: Point }
 
 // All that a painting of the room depends on. Each F64 runs from 0 to 1.
 pub data Scene {
@@ -19,6 +23,7 @@ pub data Scene {
   selected: Int,
   has_ring: Bool,
   are_home: List<Bool>,
+  tags: List<Tag>,
   hint: Polygon?,
   glint: F64,
   shower: F64,
@@ -56,11 +61,15 @@ fn draw_marks(pen: Pen, camera: Camera, scene: Scene) {
 
   if scene.hint is some(place) { marks.draw_hint(pen, camera, place) }
   if scene.shower < 1.0 { marks.draw_shower(pen, camera, scene.shower) }
-  patch = scene.patches[scene.selected] else return
-  if scene.glint < 1.0 { marks.draw_glint(pen, camera, patch.whole, scene.glint) }
-  if not scene.has_ring { return }
-  ring = grip.ring_of(scene.mirrors[scene.selected], scene.time) else return
-  marks.draw_selection(pen, camera, patch.whole, ring)
+  ring = if scene.has_ring { grip.ring_of(scene.mirrors[scene.selected], scene.time) } else { none }
+  if scene.patches[scene.selected] is some(patch) {
+    if scene.glint < 1.0 { marks.draw_glint(pen, camera, patch.whole, scene.glint) }
+    if ring is some(it) { marks.draw_selection(pen, camera, patch.whole, it) }
+  }
+
+  // No line crosses a number, and no number hides the knob.
+  for tag in scene.tags { marks.draw_number(pen, camera.from_wall(tag.spot), tag.shard + 1, false) }
+  if ring is some(it) { marks.draw_knob(pen, camera, it) }
 }
 
 fn draw_beams(pen: Pen, camera: Camera, scene: Scene) {

@@ -1,7 +1,7 @@
 import test_tabs { becomes_true, css, wait }
 import ./player {
-  Move, camera_of, dials, drag, fresh, has_patch, is_lit, make, matches, open_page, place,
-  time_shown,
+  Move, camera_of, dials, drag, fresh, has_patch, is_lit, kite_start, make, matches, open_page,
+  place, time_shown,
 }
 import ../rules/space { point }
 import ../rules/sun
@@ -67,7 +67,6 @@ test "no use of the clock moves a mirror, even one that's near enough to settle"
   expect tab.texts(css(".reading")) == readings and tab.stored(:local, "sunlight") == saved
 }
 
-// The kite's patch starts at -39,3.
 test "an arrow key that's pressed while a hint winds the clock moves the patch only a little" {
   tab = open_page()
   tab.type("Time of day", "{sun.morning}")
@@ -75,7 +74,7 @@ test "an arrow key that's pressed while a hint winds the clock moves the patch o
   wait(200ms)
   tab.press("up")
   wait(50ms)
-  expect time_shown(tab) == "11:00" and has_patch(tab, point(-39.0, 4.0))
+  expect time_shown(tab) == "11:00" and has_patch(tab, kite_start + point(0.0, 1.0))
 }
 
 test "a move that's made while the clock is being wound is the one that it would be afterward" {

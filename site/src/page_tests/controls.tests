@@ -1,6 +1,7 @@
 import test_tabs { BrowserTab, css, wait }
 import ./player {
-  camera_of, fresh, has_patch, matches, open_level, open_page, place, point_to, room, time_shown,
+  camera_of, fresh, has_patch, kite_start, matches, open_level, open_page, place, point_to, room,
+  time_shown,
 }
 import ../rules/mirror { Setting }
 import ../rules/space { point }
@@ -32,10 +33,10 @@ test "the dials alone can win a level" {
   expect matches(tab) == ["100%"] and tab.is_visible("Shard 1, in place")
 }
 
-// The kite starts at -39,3 and 50 degrees past its spin. Its middle belongs at about 0,2.
+// The kite starts at -28,3 and 50 degrees past its spin. Its middle belongs at about 0,2.
 test "the keys alone can win a level, and can then move the shard out again" {
   tab = open_page()
-  for _ in 0..39 { tab.press("right") }
+  for _ in 0..28 { tab.press("right") }
   tab.press("down")
   for _ in 0..17 { tab.press("q") }
   wait(500ms)
@@ -91,7 +92,7 @@ test "Undo doesn't reach back into another level" {
 test "Escape or Undo drops a drag, and the pointer then holds nothing" {
   tab = open_page()
   start = readings(tab)
-  point_to(tab, camera_of(tab).from_wall(point(-39.0, 3.0)))
+  point_to(tab, camera_of(tab).from_wall(kite_start))
   tab.pointer_down()
   point_to(tab, camera_of(tab).origin)
   expect has_patch(tab, point(0.0, 0.0))

@@ -3,7 +3,6 @@ import json
 import test_tabs { BrowserTab, css, open_blank_tab, wait }
 import ../camera { Camera }
 import ../grip
-import ../rules/cutting
 import ../rules/game { Game }
 import ../rules/levels
 import ../rules/light { Mirror }
@@ -11,6 +10,9 @@ import ../rules/mirror { Setting }
 import ../rules/puzzle { Puzzle }
 import ../rules/space { Point, point }
 import ../rules/sun { Time }
+
+// The kite's patch starts here, and belongs at about 0,1.
+pub const kite_start = point(-28.0, 3.0)
 
 pub fn room() -> Text { css("canvas") }
 
@@ -46,7 +48,7 @@ pub fn camera_of(tab: BrowserTab) -> Camera {
 
 pub fn fresh(title: Str) -> Game {
   level = levels.all.first_where(it => it.title == title) else panic("there's no such level")
-  Game(cutting.puzzle_of(level.drawings))
+  Game(level.puzzle())
 }
 
 pub fn matches(tab: BrowserTab) -> List<Text> { tab.texts(css(".match")) }

@@ -1,23 +1,24 @@
 import test_tabs { open_blank_tab, wait }
-import ./player { camera_of, drag, fresh, has_patch, matches, open_page, place, room }
+import ./player { camera_of, drag, fresh, has_patch, kite_start, matches, open_page, place, room }
 import ../rules/space { point }
 
 with test_tabs
 
-// The kite's patch starts here, and belongs at about 0,1.
-const start = point(-39.0, 3.0)
-
 test "dragging a patch moves the light, and spinning it finishes the kite" {
   tab = open_page()
-  expect matches(tab) == ["0%"] and has_patch(tab, start) and not has_patch(tab, point(0.0, 1.0))
+  expect matches(tab) == ["0%"]
+    and has_patch(tab, kite_start)
+    and not has_patch(tab, point(0.0, 1.0))
   place(tab, fresh("Kite"), 0)
-  expect matches(tab) == ["100%"] and not has_patch(tab, start) and has_patch(tab, point(0.0, 1.0))
+  expect matches(tab) == ["100%"]
+    and not has_patch(tab, kite_start)
+    and has_patch(tab, point(0.0, 1.0))
 }
 
 test "a patch that's dragged off the canvas stays in view" {
   tab = open_page()
   lens = camera_of(tab)
-  drag(tab, lens.from_wall(start), point(lens.width + 200.0, lens.origin.y))
+  drag(tab, lens.from_wall(kite_start), point(lens.width + 200.0, lens.origin.y))
   expect has_patch(tab, lens.to_wall(point(lens.width - 25.0, lens.origin.y)))
 }
 
@@ -28,13 +29,13 @@ test "a second finger is ignored, and a touch that's canceled puts the patch bac
   tab.visit("/")
   wait(50ms)
   lens = camera_of(tab)
-  (from, to) = (lens.from_wall(start), lens.from_wall(point(10.0, 0.0)))
+  (from, to) = (lens.from_wall(kite_start), lens.from_wall(point(10.0, 0.0)))
   tab.finger_down(room(), from.x, from.y)
   tab.finger_move(room(), to.x, to.y)
   tab.finger_down(room(), to.x, to.y + 5.0, finger: 2)
   tab.finger_move(room(), to.x + 300.0, to.y, finger: 2)
   tab.finger_up(finger: 2)
-  expect has_patch(tab, point(10.0, 0.0)) and not has_patch(tab, start)
+  expect has_patch(tab, point(10.0, 0.0)) and not has_patch(tab, kite_start)
   tab.cancel_touch()
-  expect not has_patch(tab, point(10.0, 0.0)) and has_patch(tab, start)
+  expect not has_patch(tab, point(10.0, 0.0)) and has_patch(tab, kite_start)
 }

@@ -1,5 +1,9 @@
 import test_tabs { css, wait }
-import ./player { fresh, matches, open_level, open_page, place, room }
+import ./player {
+  camera_of, color_at, fresh, is_lit, matches, open_level, open_page, place, ring_at, room,
+}
+import ../rules/space { point }
+import ../rules/sun
 
 with test_tabs
 
@@ -12,6 +16,31 @@ test "the page fits a phone either way up, with the room in full view" {
     and not tab.overflows_horizontally(css("aside"))
   box = tab.bounding_box(room())
   expect box.height >= 340.0 and box.y + box.height <= F64(height)
+}
+
+test "Kite starts with all of its patch and its knob in view, and can be won from there" {
+  (width, height) = each((360, 740), (390, 800), (740, 360), (1280, 800))
+  (tab, game, time) = (open_page(), fresh("Kite"), sun.at(11, 0))
+  tab.resize(width, height)
+  wait(50ms)
+  lens = camera_of(tab)
+  patch = game.patches(time)[0]?.whole else panic("the shard throws nothing")
+  for corner in patch.corners {
+    pixel = lens.from_wall(corner)
+    expect 0.0 < pixel.x < lens.width and 0.0 < pixel.y < lens.height
+
+    // This is inside the outline, and short of the frame's molding.
+    expect is_lit(tab, corner.mix(patch.center(), 0.15))
+  }
+
+  knob = ring_at(game, 0, game.settings[0], time).knob
+  for way in [point(1.0, 0.0), point(0.0, -1.0), point(-1.0, 0.0)] {
+    expect color_at(tab, knob + way * (9.5 / lens.wall_scale)) == (255, 243, 196)
+  }
+
+  expect matches(tab) == ["0%"]
+  place(tab, game, 0)
+  expect matches(tab) == ["100%"]
 }
 
 test "the pointer still finds its patch once the window has changed size" {

@@ -68,7 +68,10 @@ fn draw_marks(pen: Pen, camera: Camera, scene: Scene) {
   }
 
   // No line crosses a number, and no number hides the knob.
-  for tag in scene.tags { marks.draw_number(pen, camera.from_wall(tag.spot), tag.shard + 1, false) }
+  for tag in scene.tags {
+    marks.draw_number(pen, camera.from_wall(tag.spot), tag.shard + 1, false)
+  }
+
   if ring is some(it) { marks.draw_knob(pen, camera, it) }
 }
 

@@ -21,7 +21,8 @@ pub fn Game.new(take puzzle: Puzzle) -> Game {
 fn scattered(puzzle: Puzzle, index: Int) -> Setting {
   on_left = (puzzle.shards.size + 1) / 2
   (side, row) = if index < on_left { (-1.0, index) } else { (1.0, puzzle.shards.size - 1 - index) }
-  spot = point(side * 39.0, 3.0 + (F64(on_left - 1) / 2.0 - F64(row)) * 40.0 / F64(on_left))
+  spot =
+    point(side * puzzle.spread, 3.0 + (F64(on_left - 1) / 2.0 - F64(row)) * 40.0 / F64(on_left))
   spin = puzzle.solution[index].nudged(spin: 50 + index * 97 % 260).spin
   mirror.aim(puzzle.shards[index].pivot, sun.ray(opening_time(puzzle)), spot, spin)
 }

@@ -1,16 +1,38 @@
-import ./cutting
+import ./gift { Gift }
 import ./levels
 
-fn level(number: Int) -> Game { Game(cutting.puzzle_of(levels.all[number].drawings)) }
+fn level(number: Int) -> Game { Game(levels.all[number].puzzle()) }
 
-test "every level starts far from solved, with each patch whole and beside the frame" {
-  game = level(each(0..levels.all.size))
+test "every level starts far from solved, with each patch whole and off to one side" {
+  number = each(0..levels.all.size)
+  game = level(number)
   expect game.matches().all(percent => percent < 15)
   for i, found in game.patches(opening_time(game.puzzle)) {
     patch = found else panic("a shard starts with no patch")
     expect not patch.is_blocked() and not game.is_home(i)
-    expect patch.whole.center().x.abs().is_near(39.0, 0.1)
+    expect patch.whole.center().x.abs().is_near(if number == 0 { 28.0 } else { 39.0 }, 0.1)
       and (patch.whole.center().y - 3.0).abs() < 16.0
+  }
+}
+
+test "a sent puzzle of one shard starts beside the frame, and not where Kite does" {
+  present = Gift.read("43200_x_x_x_-900.0.30_x_x_x") else panic("the code is damaged")
+  patch = Game(present.puzzle(gift.studio().shards)).patches(sun.noon)[0] else panic("no patch")
+  expect (patch.whole.center() - point(-39.0, 3.0)).length() < 0.1
+}
+
+test "Kite can't be won from its start by a spin alone, or by an aim alone" {
+  (start, time) = (level(0), sun.at(11, 0))
+  var game = copy start
+  for spin in 0..360 {
+    game.set(0, start.settings[0].nudged(spin: spin))
+    expect not game.settle(0) and not is_won(game.matches())
+  }
+
+  game.restore(start.settings)
+  for i in 0..441 {
+    game.aim(0, point(F64(i % 21 - 10), F64(i / 21 - 8)), time)
+    expect not game.settle(0) and not is_won(game.matches())
   }
 }
 

@@ -1,15 +1,20 @@
 // The levels, in the order that they're played. The frame runs from -30,-24 to 30,24.
 import ./cutting { Drawing }
+import ./puzzle { Puzzle, usual_spread }
 import ./sun
 
 // Progress is saved under a level's title.
-pub data Level { title: Text, note: Text, drawings: List<Drawing> }
+pub data Level { title: Text, note: Text, drawings: List<Drawing>, spread: F64 = usual_spread }
+
+pub fn Level.puzzle(self) -> Puzzle { cutting.puzzle_of(@drawings, spread: @spread) }
 
 pub const all: List<Level> = [
   Level {
     title: "Kite",
     note: "Drag the patch of sunlight onto the dotted shape. Then drag the round knob to spin the shard until it fits.",
     drawings: [Drawing { name: "Kite", time: sun.at(11, 0), shapes: ["-5,-18 11,3 6,17 -11,8"] }],
+    // This is the first screen, so all of its long patch has to show, even on a phone.
+    spread: 28.0,
   },
   Level {
     title: "Sailboat",

@@ -1,5 +1,4 @@
 // The things that can be on the sill, and what the page calls each.
-import ./cutting
 import ./gift { Gift }
 import ./levels
 import ./puzzle { Puzzle }
@@ -23,7 +22,7 @@ pub fn Place.of_key(key: Str) -> Place? {
 // This fails only for a gift.
 pub fn Place.puzzle(self) -> Puzzle {
   match self {
-    :level(number) => cutting.puzzle_of(levels.all[number].drawings)
+    :level(number) => levels.all[number].puzzle()
     :studio => gift.studio()
     :sent(present) => present.puzzle(gift.studio().shards)
   }

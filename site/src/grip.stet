@@ -9,6 +9,10 @@ import ./rules/sun { Time }
 
 const ring_radius = 12.0
 
+// These are in pixels, and are the sizes that are drawn.
+pub const knob_radius = 13.5
+pub const number_radius = 9.0
+
 // The handle for spinning a shard. It's the patch that a circle on the glass would throw, so it
 // shows how the light is being stretched and skewed.
 pub data Ring { outline: Polygon, center: Point, knob: Point }
@@ -24,6 +28,12 @@ pub fn ring_of(glass: Mirror, time: Time) -> Ring? {
   }
 }
 
+// A shard's number, at a spot on the wall.
+pub data Tag { shard: Int, spot: Point }
+
+// A number is put on a whole pixel, so that it looks the same wherever it is.
+pub fn middle_of_number(near: Point) -> Point { point(near.x.round(), near.y.round()) }
+
 // Where a mirror's glass is on the canvas.
 pub fn glass_of(camera: Camera, glass: Mirror) -> Polygon {
   Polygon(glass.corners().map(corner => camera.from_sill(corner)))
@@ -36,10 +46,12 @@ pub data Grip { shard: Int, hold: Hold }
 // The game as the player sees it just now.
 pub data Sight { game: Game, time: Time, camera: Camera }
 
-// `ringed` is the shard that has a ring, and `reach` is how many pixels a press may miss a handle
-// by.
-pub fn Sight.grip_at(self, pixel: Point, ringed: Int?, reach: F64) -> Grip? {
+// `ringed` is the shard that has a ring, and `tags` are the numbers that show, with the top one
+// last. `reach` is how many pixels a press may miss a handle by.
+pub fn Sight.grip_at(self, pixel: Point, ringed: Int?, tags: [Tag], reach: F64) -> Grip? {
   ring = if ringed is some(shard) { ring_of(@game.mirrors()[shard], @time) } else { none }
+  is_on_knob = ring is some(it) and @is_within(pixel, it.knob, knob_radius)
+  if not is_on_knob and @number_at(pixel, tags) is some(shard) { return @aim_grip(shard, pixel) }
   if ring is some(it) and @is_within(pixel, it.knob, reach) { return @spin_grip(try ringed, pixel) }
   if @patch_at(pixel) is some(shard) { return @aim_grip(shard, pixel) }
   if @shard_at(pixel, reach) is some(shard) { return @sill_grip(shard, pixel) }
@@ -49,6 +61,12 @@ pub fn Sight.grip_at(self, pixel: Point, ringed: Int?, reach: F64) -> Grip? {
 
 fn Sight.is_within(self, pixel: Point, spot: Point, reach: F64) -> Bool {
   (@camera.from_wall(spot) - pixel).length() <= reach
+}
+
+fn Sight.number_at(self, pixel: Point, tags: [Tag]) -> Int? {
+  tags.last_where(tag => {
+    (middle_of_number(@camera.from_wall(tag.spot)) - pixel).length() <= number_radius
+  })?.shard
 }
 
 // Where patches overlap it's the smallest, which couldn't be picked up otherwise.

@@ -12,7 +12,7 @@ fn solved_candle() -> Game {
 fn sight_of(game: Game, time: Time = sun.at(13, 0)) -> Sight { Sight { game, time, camera: lens } }
 
 fn grip_at(game: Game, pixel: Point, time: Time = sun.at(13, 0)) -> Grip {
-  sight_of(game, time: time).grip_at(pixel, 0, 2.0) else panic("nothing was gripped")
+  sight_of(game, time: time).grip_at(pixel, 0, [], 2.0) else panic("nothing was gripped")
 }
 
 test "a small patch can be picked out of the large one that it lies on" {
@@ -21,7 +21,7 @@ test "a small patch can be picked out of the large one that it lies on" {
   outer = grip_at(candle, lens.from_wall(point(-1.0, 19.0))).shard
   expect (candle.home_of(inner)?.patch.whole.area() else 0.0).is_near(49.0, 1e-6)
   expect inner != outer
-  expect sight_of(candle).grip_at(lens.from_wall(point(-45.0, 28.0)), 0, 2.0) is none
+  expect sight_of(candle).grip_at(lens.from_wall(point(-45.0, 28.0)), 0, [], 2.0) is none
 }
 
 test "a patch moves as far as the pointer does, whether it's held on the wall or the sill" {
@@ -53,4 +53,29 @@ test "the knob follows the pointer round the ring" {
   candle.set(0, sight_of(candle).dragged(grip, lens.from_wall(goal)))
   turned = ring_of(candle.mirrors()[0], sun.at(13, 0)) else panic("no ring")
   expect (turned.knob - goal).length() < 1e-6 and turned.center == ring.center
+}
+
+test "a number is taken all over its disc, from under another only where it shows" {
+  sight = sight_of(solved_candle())
+  middle = point(100.0, 100.0)
+  tags = [(3, middle), (1, middle + point(10.0, 0.0))].map(((shard, pixel)) => Tag {
+    shard,
+    spot: lens.to_wall(pixel),
+  })
+
+  taken = [-9.5, -8.5, 0.5, 1.5, 18.5, 19.5].map(
+    x => sight.grip_at(middle + point(x, 0.0), none, tags, 24.0)?.shard else -1
+  )
+  expect taken == [-1, 3, 3, 1, 1, -1]
+}
+
+test "the knob comes before a number only as far as it's drawn, and is still reached beside one" {
+  candle = solved_candle()
+  ring = ring_of(candle.mirrors()[0], sun.at(13, 0)) else panic("no ring")
+  knob = lens.from_wall(ring.knob)
+  tags = [Tag { shard: 2, spot: lens.to_wall(knob + point(12.0, 0.0)) }]
+  (x, is_knob) = each((5.0, true), (13.0, true), (14.0, false), (20.0, false), (23.0, true))
+  grip = sight_of(candle).grip_at(knob + point(x, 0.0), 0, tags, 24.0) else panic("no grip")
+  expect grip.shard == if is_knob { 0 } else { 2 }
+  expect (grip.hold is :spinning(_)) == is_knob
 }

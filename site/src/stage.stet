@@ -3,9 +3,9 @@ import browser
 import ./camera { Camera }
 import ./cheer
 import ./clock
-import ./grip { Sight }
+import ./grip { Sight, Tag }
 import ./notice { Notice }
-import ./paint/scene { Scene, Tag }
+import ./paint/scene { Scene }
 import ./paint/wall { Guide }
 import ./play
 import ./rules/brightness
@@ -34,7 +34,7 @@ live room = Scene {
   selected: play.selected,
   has_ring: play.has_ring and not clock.is_moving,
   are_home: play.are_home,
-  tags: if clock.is_moving or play.is_won { [] } else { tags() },
+  tags: tags(),
   hint: @hint,
   glint: cheer.glint,
   shower: cheer.shower,
@@ -52,6 +52,7 @@ live room = Scene {
 // A patch that's part of the picture has no number, and nor has one that's behind the desk. The
 // smallest comes last, so that in a pile the number on top is that of the patch that a press takes.
 fn tags() -> List<Tag> {
+  if clock.is_moving or play.is_won { return [] }
   var found = List<(Tag, F64)>()
   for shard, thrown in play.patches {
     patch = thrown else continue
@@ -83,27 +84,28 @@ live closeness = match play.nearest {
 
 pub fn sight() -> Sight { Sight { game: play.game, time: clock.time, camera: @lens } }
 
-fn grip_under(event: PointerEvent) -> grip.Grip? {
+fn grip_under(event: PointerEvent, shown: [Tag]) -> grip.Grip? {
   ringed: Int? = if play.has_ring { play.selected } else { none }
-  sight().grip_at(point(event.x, event.y), ringed, if event.touch { 24.0 } else { 16.0 })
+  sight().grip_at(point(event.x, event.y), ringed, shown, if event.touch { 24.0 } else { 16.0 })
 }
 
 // A second finger is ignored while the first holds something.
 fn pick_up(event: PointerEvent) {
   if event.button != 0 or play.held is not none { return }
-  seen = grip_under(event) else return
+  shown = tags()
+  seen = grip_under(event, shown) else return
 
   // A clock that's being wound jumps to its hour, so the grip is measured again there. If that
   // carries a patch from under the pointer, it comes back as it's dragged.
   clock.halt()
-  play.grab(if grip_under(event) is some(now) and now.shard == seen.shard { now } else { seen })
+  play.grab(if grip_under(event, shown) is some(now) and now.shard == seen.shard { now } else { seen })
   @press = Press { pointer: event.id, start: point(event.x, event.y) }
 }
 
 fn is_holding(event: PointerEvent) -> Bool { play.held is not none and @press?.pointer == event.id }
 
 fn drag(event: PointerEvent) {
-  if play.held is none { @is_over_handle = grip_under(event) is not none }
+  if play.held is none { @is_over_handle = grip_under(event, tags()) is not none }
   if is_holding(event) and edit @press is some(press) and play.held is some(held) {
     pixel = point(event.x, event.y)
     if (pixel - press.start).length() >= least_drag { press.has_moved = true }

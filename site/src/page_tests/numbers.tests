@@ -1,5 +1,5 @@
 // These read the patches' numbers back from the canvas.
-import test_tabs { BrowserTab, css, wait }
+import test_tabs { BrowserTab, css, open_blank_tab, wait }
 import ./player {
   camera_of, dials, drag, fresh, open_level, open_saved, place, point_to, ring_at, room,
 }
@@ -63,6 +63,46 @@ test "a drag that starts on a number aims that shard" {
   after = dials(tab)
   expect after[0] == before[0] and after[2] == before[2] and after[1] != before[1]
   expect after[1].ends_with(" {game.settings[1].spin}°")
+}
+
+test "a drag from Hat trick's 8 aims shard 8, though it's on the smaller patch of shard 7" {
+  (tab, game) = (open_level("Hat trick"), fresh("Hat trick"))
+  before = dials(tab)
+  start = middle_of(tab, game, 7, sun.at(10, 30))
+  drag(tab, start, start - point(60.0, 0.0))
+  after = dials(tab)
+  expect after[..7] == before[..7] and after[7] != before[7]
+  expect after[7].ends_with(" {game.settings[7].spin}°")
+}
+
+test "on a phone, a touch on the Studio's 2 aims shard 2, and one on the knob by it spins shard 1" {
+  (tab, game) = (open_blank_tab(), Game(gift.studio()))
+  tab.add_touch_screen()
+  tab.resize(390, 800)
+  tab.visit("/")
+  tab.click("Levels")
+  tab.click("Studio")
+  wait(50ms)
+  before = dials(tab)
+  knob = camera_of(tab).from_wall(ring_at(game, 0, game.settings[0], sun.noon).knob)
+  (shard, start) = each((0, knob), (1, middle_of(tab, game, 1, sun.noon)))
+  tab.finger_down(room(), start.x, start.y)
+  tab.finger_move(room(), start.x + 40.0, start.y + 10.0)
+  tab.finger_up()
+  after = dials(tab)
+  expect List.filled_by(7, i => i).filter(i => after[i] != before[i]) == [shard]
+  (was, now) = (before[shard].cut_last(' '), after[shard].cut_last(' '))
+  expect (was.0 == now.0, was.1 == now.1) == (shard == 0, shard == 1)
+}
+
+test "while the clock runs, a press where a number was takes the smallest patch there" {
+  (tab, game) = (open_level("Hat trick"), fresh("Hat trick"))
+  start = middle_of(tab, game, 7, sun.at(10, 30))
+  tab.click("Let the clock run")
+  point_to(tab, start)
+  tab.pointer_down()
+  tab.pointer_up()
+  expect tab.texts(css(".picker [aria-pressed=true]")) == ["7"]
 }
 
 test "a number goes when its patch is in place" {

@@ -4,7 +4,7 @@ import math { pi }
 import random
 import ./strokes { Pen, discs, fill, outline, stroke }
 import ../camera { Camera }
-import ../grip { Ring }
+import ../grip { Ring, knob_radius, middle_of_number, number_radius }
 import ../rules/polygon { Polygon }
 import ../rules/space { Point, heading, point }
 
@@ -25,7 +25,7 @@ pub fn draw_selection(pen: Pen, camera: Camera, patch: Polygon, ring: Ring) {
 
 pub fn draw_knob(pen: Pen, camera: Camera, ring: Ring) {
   knob = camera.from_wall(ring.knob)
-  discs(pen, [knob], 13.5, "rgb(30 20 20 / 0.5)")
+  discs(pen, [knob], knob_radius, "rgb(30 20 20 / 0.5)")
   discs(pen, [knob], 12.0, cream)
 
   // The knob has a curved arrow on it.
@@ -45,10 +45,9 @@ pub fn draw_hint(pen: Pen, camera: Camera, place: Polygon) {
   stroke(pen, "rgb(110 230 255)", 3.0)
 }
 
-// It's put on a whole pixel, so that it looks the same wherever it is.
 pub fn draw_number(pen: Pen, near: Point, number: Int, is_home: Bool) {
-  at = point(near.x.round(), near.y.round())
-  discs(pen, [at], 9.0, ink)
+  at = middle_of_number(near)
+  discs(pen, [at], number_radius, ink)
   if is_home { discs(pen, [at], 8.0, "#ffd470") }
   pen.font = "600 11px system-ui, sans-serif"
   pen.text_align = :center

@@ -6,14 +6,10 @@ import ./strokes { Pen, on_wall }
 import ./wall { Guide }
 import ./windowsill
 import ../camera { Camera }
-import ../grip
+import ../grip { Tag }
 import ../rules/light { Mirror, Patch }
 import ../rules/polygon { Polygon }
-import ../rules/space { Point }
 import ../rules/sun { Time }
-
-// A shard's number, at a spot on the wall.
-pub data Tag { shard: Int, spot: Point }
 
 // All that a painting of the room depends on. Each F64 runs from 0 to 1.
 pub data Scene {

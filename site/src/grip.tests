@@ -19,7 +19,7 @@ test "a small patch can be picked out of the large one that it lies on" {
   candle = solved_candle()
   inner = grip_at(candle, lens.from_wall(point(0.0, 7.0))).shard
   outer = grip_at(candle, lens.from_wall(point(-1.0, 19.0))).shard
-  expect (candle.home_of(inner)?.patch.whole.area() else 0.0).is_near(49.0, 1e-6)
+  expect (candle.home_of(inner, sun.morning)?.patch.whole.area() else 0.0).is_near(49.0, 1e-6)
   expect inner != outer
   expect sight_of(candle).grip_at(lens.from_wall(point(-45.0, 28.0)), 0, [], 2.0) is none
 }

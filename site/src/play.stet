@@ -112,7 +112,7 @@ pub fn grab(grip: Grip) {
 
 pub fn adjust(to: Setting) {
   if @move is none {
-    @move = Move { before: @game.settings, gap: @game.gap_of(@selected) }
+    @move = Move { before: @game.settings, gap: @game.gap_of(@selected, clock.time) }
   }
 
   @game.set(@selected, to)
@@ -141,8 +141,8 @@ pub fn finish_move() {
   made = @move.take() else return
 
   // A nudge away from a shard's place mustn't be pulled back, or the keys could never free it.
-  may_settle = was_dragged or @game.gap_of(@selected) < made.gap
-  if may_settle and @game.settle(@selected) { @shows_hint = false }
+  may_settle = was_dragged or @game.gap_of(@selected, clock.time) < made.gap
+  if may_settle and @game.settle(@selected, clock.time) { @shows_hint = false }
   if @game.settings == made.before { return }
   if @game.is_home(@selected) { cheer.settled(@are_home.count(it => it)) }
   if @is_won and not game.is_won(@puzzle.matches(made.before)) { cheer.won() }
@@ -218,7 +218,7 @@ pub fn hint() {
   in_turn = List.filled_by(count, i => (@selected + i) % count)
   if @is_won or @place == :studio { return }
   select(in_turn.first_where(shard => not @game.is_home(shard)) else return)
-  home = @game.home_of(@selected) else return
+  home = @game.home_of(@selected, clock.time) else return
   @shows_hint = true
   if home.time != clock.time { clock.wind_to(home.time) }
 }

@@ -71,7 +71,7 @@ fn tags() -> List<Tag> {
   found.sorted_by(it => -it.1).map(it => it.0)
 }
 
-live hint = match play.game.home_of(play.selected) {
+live hint = match play.game.home_of(play.selected, clock.time) {
   some(home) if play.shows_hint and home.time == clock.time => some(home.patch.whole)
   else => none
 }
@@ -98,7 +98,9 @@ fn pick_up(event: PointerEvent) {
   // A clock that's being wound jumps to its hour, so the grip is measured again there. If that
   // carries a patch from under the pointer, it comes back as it's dragged.
   clock.halt()
-  play.grab(if grip_under(event, shown) is some(now) and now.shard == seen.shard { now } else { seen })
+  play.grab(
+    if grip_under(event, shown) is some(now) and now.shard == seen.shard { now } else { seen }
+  )
   @press = Press { pointer: event.id, start: point(event.x, event.y) }
 }
 

@@ -12,7 +12,8 @@ fn notices(tab: BrowserTab) -> List<Text> { tab.texts(css(".notice span")) }
 
 // Places the shards of the 11:00 picture, and returns their numbers.
 fn place_mornings(tab: BrowserTab, game: Game) -> List<Int> {
-  mornings = List.filled_by(7, i => i).filter(i => game.home_of(i)?.time == sun.at(11, 0))
+  mornings =
+    List.filled_by(7, i => i).filter(i => game.home_of(i, sun.morning)?.time == sun.at(11, 0))
   for shard in mornings { place(tab, game, shard) }
   mornings
 }

@@ -16,7 +16,7 @@ test "every level can be won with the pointer" {
   for picture in game.puzzle.pictures {
     tab.type("Time of day", "{picture.time}")
     for shard in 0..game.settings.size {
-      if game.home_of(shard)?.time != picture.time { continue }
+      if game.home_of(shard, picture.time)?.time != picture.time { continue }
       expect not tab.is_visible(won)
       place(tab, game, shard)
     }

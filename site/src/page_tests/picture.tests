@@ -86,7 +86,7 @@ test "the target is paler where it wants two patches" {
 test "the match is the share of the picture that's lit" {
   var game = solved("Sailboat")
   shard = each(0..3)
-  is_jib = (game.home_of(shard)?.patch.whole.area() else 0.0) < 200.0
+  is_jib = (game.home_of(shard, sun.morning)?.patch.whole.area() else 0.0) < 200.0
   game.aim(shard, point(0.0, 60.0), sun.at(10, 30))
   expect matches(open_saved("Sailboat", game)) == [if is_jib { "74%" } else { "62%" }]
 }
@@ -94,7 +94,7 @@ test "the match is the share of the picture that's lit" {
 test "each of two pictures has its own match, and its own target at its own hour" {
   var game = solved("Hat trick")
   for shard in 0..game.settings.size {
-    if game.home_of(shard)?.time == sun.at(12, 30) {
+    if game.home_of(shard, sun.morning)?.time == sun.at(12, 30) {
       game.aim(shard, point(0.0, 70.0), sun.at(12, 30))
     }
   }

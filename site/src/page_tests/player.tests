@@ -83,10 +83,10 @@ pub fn ring_at(game: Game, shard: Int, setting: Setting, time: Time) -> grip.Rin
 }
 
 // Drags a shard that hasn't been touched yet to its place, and then spins it by its knob. The clock
-// has to show the hour of the shard's picture.
+// has to show the hour of the first picture that the shard serves.
 pub fn place(tab: BrowserTab, game: Game, shard: Int) {
   lens = camera_of(tab)
-  time = game.home_of(shard)?.time else panic("the shard has no place")
+  time = game.home_of(shard, sun.morning)?.time else panic("the shard has no place")
   (start, solution) = (game.settings[shard], game.puzzle.solution[shard])
   goal = ring_at(game, shard, solution, time)
   stand = lens.from_sill(game.puzzle.shards[shard].pivot)
@@ -102,7 +102,7 @@ pub fn place(tab: BrowserTab, game: Game, shard: Int) {
   // A shape that looks the same from two sides may have settled already.
   var aimed = copy game
   aimed.aim(shard, goal.center, time)
-  if aimed.settle(shard) { return }
+  if aimed.settle(shard, time) { return }
 
   knob = ring_at(game, shard, Setting { ..solution, spin: start.spin }, time).knob
   drag(tab, lens.from_wall(knob), lens.from_wall(goal.knob))

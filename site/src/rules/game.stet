@@ -70,34 +70,43 @@ pub fn is_won(matches: [Int]) -> Bool {
 // Where a shard's patch belongs, and when.
 pub data Home { time: Time, patch: Patch }
 
-pub fn Game.home_of(self, index: Int) -> Home? {
+// A shard has a place in each picture that it serves. This is the one whose hour is nearest to
+// `time`, and the earlier on a tie.
+pub fn Game.home_of(self, index: Int, time: Time) -> Home? {
+  var nearest: Home? = none
   for picture in @puzzle.pictures {
-    if @puzzle.parts_of(picture)[index] is some(patch) { return Home { time: picture.time, patch } }
+    patch = @puzzle.parts_of(picture)[index] else continue
+    if nearest is some(home) and not is_nearer(picture.time, home.time, time) { continue }
+    nearest = Home { time: picture.time, patch }
   }
 
-  none
+  nearest
+}
+
+fn is_nearer(hour: Time, other: Time, time: Time) -> Bool {
+  ((hour - time).abs(), hour) < ((other - time).abs(), other)
 }
 
 pub fn Game.is_home(self, index: Int) -> Bool {
   not @puzzle.pictures.is_empty() and @settings[index] == @puzzle.solution[index]
 }
 
-// How far a shard's patch is from where it belongs, at the hour when it's needed.
-pub fn Game.gap_of(self, index: Int) -> F64 {
-  home = @home_of(index) else return F64.infinity()
+// How far a shard's patch is from where it belongs, at the nearest hour when it's needed.
+pub fn Game.gap_of(self, index: Int, time: Time) -> F64 {
+  home = @home_of(index, time) else return F64.infinity()
   patch = @patches(home.time)[index] else return F64.infinity()
   patch.whole.gap_to(home.patch.whole)
 }
 
 // Lets a shard that's all but right slip into its place, as a jigsaw piece does. Returns whether it
 // did.
-pub fn Game.settle(edit self, index: Int) -> Bool {
+pub fn Game.settle(edit self, index: Int, time: Time) -> Bool {
   require 0 <= index < @settings.size
-  claim result == (old @gap_of(index) <= settling_gap) and identical(@puzzle, old @puzzle)
+  claim result == (old @gap_of(index, time) <= settling_gap) and identical(@puzzle, old @puzzle)
   claim @settings[index] == if result { @puzzle.solution[index] } else { old @settings[index] }
   claim every i, before in old @settings { i == index or @settings[i] == before }
 
-  if not (@gap_of(index) <= settling_gap) { return false }
+  if not (@gap_of(index, time) <= settling_gap) { return false }
   @settings[index] = @puzzle.solution[index]
   true
 }

@@ -42,8 +42,12 @@ test "a friend can win any gift by aiming and spinning, and starts unsolved" (
   expect not game.is_won(friend.matches())
   for i, right in copy friend.puzzle.solution {
     friend.set(i, Setting { spin: right.spin })
-    friend.aim(i, friend.home_of(i)?.patch.whole.center() else panic("a shard has no place"), time)
-    expect friend.settle(i)
+    friend.aim(
+      i,
+      friend.home_of(i, sun.morning)?.patch.whole.center() else panic("a shard has no place"),
+      time,
+    )
+    expect friend.settle(i, sun.morning)
   }
 
   expect friend.matches() == [100]

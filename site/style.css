@@ -12,7 +12,7 @@
 /* The room takes all of the window that the panel doesn't need. */
 .desk { display: grid; grid-template-columns: minmax(0, 1fr) 21rem; height: 100dvh; }
 .stage { position: relative; min-height: 0; }
-canvas { position: absolute; inset: 0; width: 100%; height: 100%; touch-action: none; }
+.stage canvas { position: absolute; inset: 0; width: 100%; height: 100%; touch-action: none; }
 canvas.can-grab { cursor: grab; }
 canvas.grabbing { cursor: grabbing; }
 
@@ -46,7 +46,11 @@ input[type="range"] { width: 100%; }
   border-radius: 0.6rem;
 }
 .pictures button[aria-pressed="true"] { background: #222336; border-color: #6f6248; }
-.pictures small { color: var(--muted-foreground); }
+.pictures small { color: var(--muted-foreground); white-space: nowrap; }
+.pictures button:has(.glimpse) { grid-template-columns: auto 1fr auto; gap: 0.35rem 0.6rem; padding: 0.3rem 0.75rem 0.3rem 0.3rem; }
+.pictures button:has(.glimpse) > span { align-self: end; }
+.pictures button:has(.glimpse) > .bar { grid-column: 2 / -1; align-self: start; }
+.glimpse { grid-row: span 2; align-self: center; width: 90px; height: 72px; border-radius: 0.3rem; outline: 1px solid #3a3b52; }
 .match { font-size: 1.15rem; font-variant-numeric: tabular-nums; }
 .made .match { color: var(--gold); }
 

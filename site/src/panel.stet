@@ -1,10 +1,12 @@
 // The controls beside the room.
 import icons { Icon }
 import ./clock
+import ./glimpse { Glimpse }
 import ./play
 import ./rules/brightness { pass_mark }
 import ./rules/mirror { Setting, max_slope, steps_per_degree }
 import ./rules/sun { clock_text }
+import ./stage
 
 // Each picture that's wanted, with how well it's matched at its own hour.
 pub view Pictures() {
@@ -20,6 +22,9 @@ pub view Pictures() {
           aria-pressed={clock.time == picture.time}
           on.click={play.wind_clock(picture.time)}
         >
+          if stage.guides.size > 1 and stage.guides.get(i) is some(guide) {
+            <Glimpse time={picture.time} guide={guide}/>
+          }
           <span>{picture.name} " " <small>"at {clock_text(picture.time)}"</small></span>
           <span class="match" id="match-{i}">"{percent}%"</span>
           <span class="bar"><span style.width="{percent}%"></span></span>

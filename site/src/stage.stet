@@ -24,7 +24,7 @@ var is_over_handle = false
 // A trackpad turns the wheel by less than a degree at a time, so what's left over is kept.
 var wheel_degrees = 0.0
 
-live guides =
+pub live guides =
   play.puzzle.pictures.map(picture => Guide(light.thrown(play.puzzle.parts_of(picture))))
 
 live room = Scene {

@@ -14,7 +14,7 @@ import ../rules/sun { Time }
 // The kite's patch starts here, and belongs at about 0,1.
 pub const kite_start = point(-28.0, 3.0)
 
-pub fn room() -> Text { css("canvas") }
+pub fn room() -> Text { css("#room") }
 
 pub fn open_page(address: Str = "/") -> BrowserTab {
   tab = open_blank_tab()
@@ -59,6 +59,14 @@ pub fn time_shown(tab: BrowserTab) -> Text { tab.texts(css("time")).join("") }
 pub fn color_at(tab: BrowserTab, spot: Point) -> (Int, Int, Int) {
   pixel = camera_of(tab).from_wall(spot)
   color = tab.color_at(room(), pixel.x, pixel.y)
+  (color.r, color.g, color.b)
+}
+
+pub fn glimpse(picture: Int) -> Text { css(".pictures li:nth-child({picture + 1}) .glimpse") }
+
+// The color of a spot in the small view of a picture's frame, which is 60 by 48 centimeters.
+pub fn glimpse_color(tab: BrowserTab, picture: Int, spot: Point) -> (Int, Int, Int) {
+  color = tab.color_at(glimpse(picture), (30.0 + spot.x) * 1.5, (24.0 - spot.y) * 1.5)
   (color.r, color.g, color.b)
 }
 

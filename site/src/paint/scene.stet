@@ -9,6 +9,7 @@ import ../camera { Camera }
 import ../grip { Tag }
 import ../rules/light { Mirror, Patch }
 import ../rules/polygon { Polygon }
+import ../rules/space { point }
 import ../rules/sun { Time }
 
 // All that a painting of the room depends on. Each F64 runs from 0 to 1.
@@ -88,6 +89,21 @@ fn draw_shards(pen: Pen, camera: Camera, scene: Scene) {
     windowsill.draw_stand(pen, camera, scene.mirrors[i])
     windowsill.draw_glass(pen, camera, scene.mirrors[i], i == scene.selected)
   }
+}
+
+// This shows just the inside of the frame.
+const glimpse_camera = Camera {
+  width: 90.0,
+  height: 72.0,
+  wall_scale: 1.5,
+  sill_scale: 0.0,
+  origin: point(45.0, 36.0),
+}
+
+pub fn paint_glimpse(canvas: HTMLCanvasElement, guide: Guide, patches: [Patch]) {
+  pen = canvas.get_context("2d") else return
+  fit(canvas, pen, glimpse_camera)
+  on_wall(pen, glimpse_camera, () => wall.draw_glimpse(pen, guide, patches))
 }
 
 // Gives the canvas as many pixels as the screen has there, and has the pen work in CSS pixels.

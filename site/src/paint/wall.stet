@@ -93,3 +93,11 @@ pub fn draw_light(pen: Pen, patches: [Patch]) {
   draw_molding(pen, rgb(190.0, 112.0, 48.0))
   pen.restore()
 }
+
+// At this size the dots have to run together into a line, or the light would hide the target.
+pub fn draw_glimpse(pen: Pen, guide: Guide, patches: [Patch]) {
+  fill(pen, [brightness.frame()], unlit.css())
+  draw_target(pen, guide, 1.0)
+  draw_light(pen, patches)
+  discs(pen, guide.dots, 0.45, "rgb(125 140 185)")
+}

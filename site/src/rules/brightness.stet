@@ -7,7 +7,7 @@ pub const frame_width = 60
 pub const frame_height = 48
 
 // The frame is judged at a grid of spots, half a centimeter apart.
-const columns = frame_width * 2
+pub const columns = frame_width * 2
 const rows = frame_height * 2
 pub const spot_count = columns * rows
 

@@ -43,7 +43,7 @@ pub fn puzzle_of(drawings: [Drawing], spread: F64 = usual_spread) -> Puzzle {
 }
 
 // Whether the shards stay clear of each other, however they're turned.
-fn has_room(shards: [Shard]) -> Bool {
+pub fn has_room(shards: [Shard]) -> Bool {
   for i, shard in shards {
     for other in shards[..i] {
       if (shard.pivot - other.pivot).length() <= shard.radius() + other.radius() { return false }
@@ -62,7 +62,7 @@ fn has_stray_light(puzzle: Puzzle, drawings: [Drawing]) -> Bool {
   false
 }
 
-fn cut(shape: Polygon, time: Time, pivot: Vector, spin: Spin) -> (Shard, Setting) {
+pub fn cut(shape: Polygon, time: Time, pivot: Vector, spin: Spin) -> (Shard, Setting) {
   setting = mirror.aim(pivot, sun.ray(time), shape.center(), spin)
   face = Face(pivot, setting)
   beam = face.beam(sun.ray(time)) else panic("a shape is out of the sun's reach")

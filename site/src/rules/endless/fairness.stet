@@ -16,6 +16,11 @@ pub fn is_inside(shape: Polygon) -> Bool {
   shape.corners.all(it => it.x.abs() <= right and it.y.abs() <= top)
 }
 
+pub fn is_outside(shape: Polygon) -> Bool {
+  (right, top) = (F64(frame_width) / 2.0 + margin, F64(frame_height) / 2.0 + margin)
+  shape.overlap(polygon.rectangle(-right, -top, right, top)) is none
+}
+
 pub fn shared_area(shape: Polygon, other: Polygon) -> F64 { shape.overlap(other)?.area() else 0.0 }
 
 pub fn are_joined(shapes: [Polygon]) -> Bool {

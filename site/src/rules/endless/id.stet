@@ -4,9 +4,10 @@ pub const last_number = 999
 
 pub type Number = Int where 1 <= it <= last_number
 
-pub table Grade | title: Str | shard_count: Int {
-  easy          | "Easy"     | 4
-  medium        | "Medium"   | 7
+pub table Grade | title: Str {
+  easy          | "Easy"
+  medium        | "Medium"
+  hard          | "Hard"
 }
 
 pub data Id { grade: Grade, number: Number }

@@ -97,6 +97,18 @@ fn expect_grade(puzzle: Puzzle, grade: Grade) {
       expect are_alike(first, mirrored(first), 95)
       expect first.count(level => level >= 2) * 10 >= first.count(level => level >= 1)
     }
+    :hard => {
+      expect puzzle.shards.size == 6 and puzzle.pictures.size == 2
+      expect 30 * 60 <= puzzle.pictures[1].time - puzzle.pictures[0].time <= 60 * 60
+      are_in = puzzle.pictures.map(picture => {
+        light.cast(puzzle.shards, puzzle.solution, picture.time)
+          .map(it => it is some(patch) and is_inside(patch.whole))
+      })
+
+      duties = List.filled_by(6, i => (are_in[0][i], are_in[1][i]))
+      expect duties.count(it => it == (true, true)) >= 3
+      expect duties.has((true, false)) and duties.has((false, true))
+    }
   }
 }
 
@@ -149,5 +161,5 @@ test "no two pictures are the same, or so alike that one would pass for the othe
     }
   }
 
-  expect seen.size == 2 * 999
+  expect seen.size == 4 * 999
 }

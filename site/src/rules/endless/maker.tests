@@ -1,5 +1,6 @@
 // Every endless puzzle is made, and held to the rules as they were asked for. Nothing here uses the
 // maker's own checks.
+import fnv
 import ./id { Grade }
 import ../brightness
 import ../game { Game }
@@ -162,4 +163,42 @@ test "no two pictures are the same, or so alike that one would pass for the othe
   }
 
   expect seen.size == 4 * 999
+}
+
+// All that a player sees of a puzzle, and all that their saved mirrors depend on.
+fn description(puzzle: Puzzle) -> Text {
+  var text = ""
+  for i, shard in puzzle.shards {
+    text.add("{shard.pivot.x.to_fixed(3)} {shard.pivot.y.to_fixed(3)} {shard.pivot.z.to_fixed(3)}")
+    for corner in shard.outline.corners {
+      text.add(" {corner.x.to_fixed(3)},{corner.y.to_fixed(3)}")
+    }
+
+    setting = puzzle.solution[i]
+    text.add(" {setting.tilt}.{setting.lean}.{setting.spin};")
+  }
+
+  for picture in puzzle.pictures {
+    text.add("{picture.name} {picture.time} ")
+    for level in picture.target { text.push('0' + u8(level)) }
+  }
+
+  text
+}
+
+// If this fails, people's links and saved mirrors are for other puzzles. Mend the change, and leave
+// these numbers alone.
+test "a grade and a number give the puzzle that they always have" {
+  set_time_limit(10m)
+  (grade, pinned) = each(
+    (Grade.easy, "98926d630e3cec6d"),
+    (Grade.medium, "32853995c8c0a355"),
+    (Grade.hard, "c7fdcb3d5a689292"),
+  )
+  var hash: u64 = 0
+  for number in 1..=999 {
+    hash = fnv.hash_64(description(puzzle_of(Id { grade, number })).bytes, earlier: hash)
+  }
+
+  expect hash.hex(16) == pinned
 }

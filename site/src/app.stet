@@ -33,8 +33,10 @@ claim before play.scatter() {
 
 claim never uses Game.new except [play.resume, play.scatter]
 
-// A link's hour is saved before it's copied, and so whether or not the browser allows that.
-claim before Clipboard.write(_) { play.keep_hour returned _ }
+// A picture's hour is saved before its link is copied, and so whether or not the browser allows
+// that. The only other link is an endless puzzle's, which has no hour.
+claim before sharing.copy_link(_) { play.keep_hour returned _ }
+claim never uses Clipboard.write except [sharing.copy_link, sharing.copy_puzzle_link]
 
 view Page() {
   var shows_gallery = false
@@ -72,6 +74,7 @@ view Page() {
           if play.is_won { <panel.Victory/> } else { <p class="note">{@caption.note}</p> }
         </div>
         if play.place == :studio { <sharing.ShareControls/> } else { <panel.Pictures/> }
+        if play.place is :endless(id) { <sharing.PuzzleLink id={id}/> }
       </section>
       <panel.ShardControls/>
       <panel.ClockControls/>

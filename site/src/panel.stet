@@ -45,7 +45,11 @@ pub view Victory() {
       }
     </p>
     <button class="primary" on.click={play.open(play.place.next())}>
-      if play.place.next() == :studio { "Make your own" } else { "Next level" }
+      match play.place.next() {
+        :studio => "Make your own"
+        :endless(_) => "Next puzzle"
+        else => "Next level"
+      }
       <Icon name={icons.arrow_right}/>
     </button>
   </div>

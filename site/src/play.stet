@@ -91,9 +91,15 @@ pub fn open(chosen: Place) {
   cheer.stop()
   clock.set(@hours[0])
   if chosen is :sent(_) { return }
+  if chosen is :endless(id) {
+    is_in_address = router.query("puzzle") == id.code() and router.query("picture") is none
+    if not is_in_address { router.push("/?puzzle={id.code()}") }
+    return
+  }
+
   saves.note_visit(chosen.key())
 
-  // Otherwise a reload would go back to a picture that's in the address.
+  // Otherwise a reload would go back to a puzzle that's in the address.
   if router.url != "/" { router.push("/") }
 }
 

@@ -1,24 +1,28 @@
-// Sending a picture from the studio, and opening one that was sent.
+// Sending a picture from the studio or an endless puzzle, and opening one that was sent.
 import browser
 import icons { Icon }
 import router
 import widgets/toasts
 import ./clock
 import ./play
+import ./rules/endless/id { Id }
 import ./rules/game { Game }
 import ./rules/gift { Gift }
 import ./rules/puzzle { Flaw }
 import ./rules/sun { Time }
 
-live code_in_address = router.query("picture")
+live picture_in_address = router.query("picture")
+live puzzle_in_address = router.query("puzzle")
 
-// Opens the picture that's in the address, and leaves it again when Back takes it out.
+// Opens what's in the address, and leaves it again when Back takes it out.
 task follow_address {
-  restart on @code_in_address
+  restart on @picture_in_address, @puzzle_in_address
 
-  if @code_in_address is some(code) {
+  if @picture_in_address is some(code) {
     open_gift(code)
-  } else if play.place is :sent(_) {
+  } else if @puzzle_in_address is some(code) {
+    open_endless(code)
+  } else if play.place is :sent(_) | :endless(_) {
     play.open(play.last_played())
   }
 }
@@ -27,9 +31,19 @@ fn open_gift(code: Str) {
   if Gift.read(code) is some(present) and flaw_of(present) is none {
     play.open(:sent(present))
   } else {
-    toasts.show("That link is damaged, so its picture couldn't be opened.", kind: :error)
-    router.replace("/")
+    refuse_link()
   }
+}
+
+// A puzzle that's chosen in the page is open before it's put in the address.
+fn open_endless(code: Str) {
+  id = Id.read(code) else return refuse_link()
+  if play.place != :endless(id) { play.open(:endless(id)) }
+}
+
+fn refuse_link() {
+  toasts.show("That link is damaged, so its picture couldn't be opened.", kind: :error)
+  router.replace("/")
 }
 
 const studio_shards = gift.studio().shards
@@ -66,7 +80,25 @@ fn describe(present: Gift, sill: Game) -> Text {
   "{size} It leaves out {named} aimed outside the frame."
 }
 
-action copy_link(code: Text) {
+pub action copy_puzzle_link(id: Id) {
+  restart if running
+
+  if await Clipboard.write("{window.origin}/?puzzle={id.code()}") {
+    toasts.show("The link is copied.", kind: :success)
+  } else {
+    toasts.show("The link couldn't be copied. Copy the page's address instead.", kind: :error)
+  }
+}
+
+pub view PuzzleLink(id: Id) {
+  <div class="row">
+    <button class="small" on.click={copy_puzzle_link(id)}>
+      <Icon name={icons.link}/>"Copy a link"
+    </button>
+  </div>
+}
+
+pub action copy_link(code: Text) {
   restart if running
 
   if await Clipboard.write("{window.origin}/?picture={code}") {

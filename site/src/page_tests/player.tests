@@ -3,6 +3,8 @@ import json
 import test_tabs { BrowserTab, css, open_blank_tab, wait }
 import ../camera { Camera }
 import ../grip
+import ../rules/endless/id { Id }
+import ../rules/endless/maker
 import ../rules/game { Game }
 import ../rules/levels
 import ../rules/light { Mirror }
@@ -49,6 +51,10 @@ pub fn camera_of(tab: BrowserTab) -> Camera {
 pub fn fresh(title: Str) -> Game {
   level = levels.all.first_where(it => it.title == title) else panic("there's no such level")
   Game(level.puzzle())
+}
+
+pub fn fresh_endless(code: Str) -> Game {
+  Game(maker.puzzle_of(Id.read(code) else panic("there's no such puzzle")))
 }
 
 pub fn matches(tab: BrowserTab) -> List<Text> { tab.texts(css(".match")) }
@@ -114,6 +120,16 @@ pub fn place(tab: BrowserTab, game: Game, shard: Int) {
 
   knob = ring_at(game, shard, Setting { ..solution, spin: start.spin }, time).knob
   drag(tab, lens.from_wall(knob), lens.from_wall(goal.knob))
+}
+
+// Places every shard of a puzzle that hasn't been touched yet.
+pub fn win(tab: BrowserTab, game: Game) {
+  for picture in game.puzzle.pictures {
+    tab.type("Time of day", "{picture.time}")
+    for shard in 0..game.settings.size {
+      if game.home_of(shard, sun.morning)?.time == picture.time { place(tab, game, shard) }
+    }
+  }
 }
 
 fn select(tab: BrowserTab, shard: Int) { tab.click(css(".picker button", text: "{shard + 1}")) }

@@ -1,19 +1,23 @@
 // The things that can be on the sill, and what the page calls each.
+import ./endless/id { Grade, Id }
+import ./endless/maker
 import ./gift { Gift }
 import ./levels
 import ./puzzle { Puzzle }
 
-pub type Place = level(number: Int) | studio | sent(Gift)
+pub type Place = level(number: Int) | endless(Id) | studio | sent(Gift)
 
 // The name that its mirrors are saved under.
 pub fn Place.key(self) -> Text {
   match self {
     :level(number) => levels.all[number].title
+    :endless(id) => id.code()
     :studio => "Studio"
     :sent(present) => present.code()
   }
 }
 
+// Only a level or the studio is found by its key. The others have addresses.
 pub fn Place.of_key(key: Str) -> Place? {
   if key == Place.studio.key() { return :studio }
   :level(try levels.all.find_where(level => level.title == key))
@@ -23,6 +27,7 @@ pub fn Place.of_key(key: Str) -> Place? {
 pub fn Place.puzzle(self) -> Puzzle {
   match self {
     :level(number) => levels.all[number].puzzle()
+    :endless(id) => maker.puzzle_of(id)
     :studio => gift.studio()
     :sent(present) => present.puzzle(gift.studio().shards)
   }
@@ -37,6 +42,7 @@ pub fn Place.caption(self) -> Caption {
       title: levels.all[number].title,
       note: levels.all[number].note,
     }
+    :endless(id) => Caption { kind: "Endless", title: id.title(), note: advice(id.grade) }
     :studio => Caption {
       kind: "Make your own",
       title: "Studio",
@@ -50,10 +56,17 @@ pub fn Place.caption(self) -> Caption {
   }
 }
 
+table advice(grade: Grade) -> Str {
+  :easy   => "The picture is its own mirror image, but spinning a shard never flips it over."
+  :medium => "The paler parts need patches to overlap, and their edges show where each one goes."
+  :hard   => "Some shards serve both pictures. Watch the two small views as you move one."
+}
+
 // Where to go after a win.
 pub fn Place.next(self) -> Place {
   match self {
     :level(number) if number + 1 < levels.all.size => :level(number + 1)
+    :endless(id) => :endless(id.next())
     else => :studio
   }
 }

@@ -11,3 +11,24 @@ pub table Grade | title: Str {
 }
 
 pub data Id { grade: Grade, number: Number }
+
+pub fn Id.title(self) -> Text { "{@grade.title} {@number}" }
+
+// This is in the puzzle's address, and its mirrors are saved under it.
+pub fn Id.code(self) -> Text { "{@grade.name}-{@number}" }
+
+// A puzzle has just one code, so "hard-012" isn't read.
+pub fn Id.read(code: Str) -> Id? {
+  claim if result is some(id) { id.code() == code }
+
+  (name, digits) = code.cut('-')
+  id = Id { grade: try Grade.from_name(name), number: try Number.of(try (try digits).to_int()) }
+  if id.code() == code { id } else { none }
+}
+
+pub fn Id.next(self) -> Id {
+  claim result.grade == @grade
+  claim result.number == if @number == 999 { 1 } else { @number + 1 }
+
+  Id { grade: @grade, number: @number % last_number + 1 }
+}

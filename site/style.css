@@ -80,8 +80,8 @@ dialog { background: #1b1c2c; }
 dialog h2 { margin: 0; font-family: var(--font-heading); font-size: 1.5rem; font-weight: 500; }
 dialog header p { margin: 0; }
 dialog.gallery { width: min(46rem, 94vw); max-width: none; }
-.tiles { display: grid; grid-template-columns: repeat(auto-fill, minmax(8.75rem, 1fr)); gap: 0.75rem; }
-.tiles button {
+.tiles { display: grid; grid-template-columns: repeat(auto-fill, minmax(8.5rem, 1fr)); gap: 0.75rem; }
+.tiles button, .grade > button {
   display: grid;
   gap: 0.4rem;
   padding: 0.75rem;
@@ -90,13 +90,20 @@ dialog.gallery { width: min(46rem, 94vw); max-width: none; }
   border: 1px solid #2f3045;
   border-radius: 0.6rem;
 }
-.tiles button:hover { background: #222336; }
-.tiles button[aria-current="true"] { border-color: var(--gold); }
-.tiles small { color: var(--muted-foreground); }
+.tiles button:hover, .grade > button:hover { background: #222336; }
+.gallery button[aria-current="true"] { border-color: var(--gold); }
+.gallery small { color: var(--muted-foreground); }
 .thumbnails { display: flex; justify-content: center; align-items: center; height: 5.5rem; }
 .thumbnails svg { flex: 1; min-width: 0; width: 100%; height: 100%; }
 .thumbnails polygon { fill: #3f445e; mix-blend-mode: screen; }
 .won polygon { fill: #eba542; }
+.gallery h3 { margin: 1rem 0 0.5rem; font-family: var(--font-heading); font-size: 1.25rem; font-weight: 500; }
+.grades { display: grid; grid-template-columns: repeat(auto-fit, minmax(12rem, 1fr)); align-items: start; gap: 1rem 0.75rem; }
+.grade { display: grid; gap: 0.4rem; }
+.grade > button { gap: 0.1rem; }
+.grade strong { color: var(--gold); }
+.grade form { display: grid; grid-template-columns: minmax(0, 1fr) auto; gap: 0.4rem; margin: 0; }
+.grade p { margin: 0; font-size: 0.875rem; }
 
 .shard { display: grid; gap: 0.45rem; }
 .shard .row { --gap: 0.4rem; margin-top: 0.3rem; }

@@ -1,8 +1,9 @@
-// The dialog in which a level is chosen.
+// The dialog in which a level or an endless puzzle is chosen.
 import icons { Icon }
 import widgets/dialog
 import ./play
 import ./rules/cutting { Drawing }
+import ./rules/endless/id { Grade, Id, first_unwon, last_number, read_number }
 import ./rules/levels
 import ./rules/place { Place }
 import ./saves
@@ -49,7 +50,65 @@ pub view Gallery(on.close) {
         <span>"Studio " <small>"make your own"</small></span>
       </button>
     </div>
+    <h3>"Endless"</h3>
+    <div class="grades">
+      for grade in Grade.all {
+        <GradeChoice grade={grade} on.choose={choose(:endless(value))}/>
+      }
+    </div>
   </dialog.Dialog>
+}
+
+view GradeChoice(grade: Grade, on.choose: Id) {
+  var typed = ""
+  var is_refused = false
+  live won = List
+    .filled_by(last_number, i => i + 1)
+    .filter(number => saves.is_won(Id { grade, number }.code()))
+
+  fn open_typed() {
+    if read_number(@typed) is some(number) {
+      on.choose(Id { grade, number })
+    } else {
+      @is_refused = true
+    }
+  }
+
+  <div class="grade">
+    <button
+      class="plain"
+      aria-label={grade.title}
+      aria-describedby="won-{grade.name}"
+      aria-current={play.place is :endless(id) and id.grade == grade}
+      on.click={on.choose(Id { grade, number: first_unwon(@won) })}
+    >
+      <strong>{grade.title}</strong>
+      <small>{grade.summary}</small>
+      <span id="won-{grade.name}">"{@won.size} of {last_number} won"</span>
+    </button>
+    <form on.submit={open_typed()}>
+      <input
+        inputmode="numeric"
+        autocomplete="off"
+        placeholder="Number"
+        aria-label="{grade.title} number"
+        aria-invalid={@is_refused}
+        value={edit @typed}
+        on.input={@is_refused = false}
+      />
+      <button aria-label="Open {grade.title} number">"Open"</button>
+    </form>
+    if @is_refused {
+      <p
+        class="danger"
+        role="alert"
+        id="refusal-{grade.name}"
+        on.mount={Window.scroll_into_view("refusal-{grade.name}")}
+      >
+        "Type a whole number from 1 to {last_number}."
+      </p>
+    }
+  </div>
 }
 
 view Thumbnail(drawing: Drawing) {

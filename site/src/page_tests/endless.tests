@@ -1,5 +1,7 @@
+import json
 import test_tabs { BrowserTab, css, open_blank_tab, wait }
 import ./player { dials, fresh_endless, make, matches, open_level, open_page, time_shown, win }
+import ../rules/endless/id { Grade }
 import ../rules/game { Game }
 import ../rules/sun
 
@@ -103,4 +105,120 @@ test "Undo, Start over and other tabs work as in a level, and each puzzle has it
   expect dials(tab) == moved and dials(twin) == moved
   neighbor.reload()
   expect dials(neighbor) == readings(fresh_endless("hard-13"))
+}
+
+fn choose(tab: BrowserTab, grade: Str) {
+  tab.click("Levels")
+  tab.click(grade)
+}
+
+fn open_number(tab: BrowserTab, grade: Str, typed: Str) {
+  tab.click("Levels")
+  tab.type("{grade} number", typed)
+  tab.click("Open {grade} number")
+}
+
+fn wins(tab: BrowserTab) -> List<Text> { tab.texts(css(".grade > button span")) }
+
+test "a grade opens its lowest unwon number, and counts its wins apart from the levels" {
+  set_time_limit(120s)
+  tab = open_page()
+  choose(tab, "Easy")
+  expect title(tab) == "Easy 1" and tab.address() == "/?puzzle=easy-1"
+  expect tab.count(css(".picker button")) == 4
+  win(tab, fresh_endless("easy-1"))
+  tab.click("Next puzzle")
+  expect title(tab) == "Easy 2"
+  tab.click("Levels")
+  expect wins(tab) == ["1 of 999 won", "0 of 999 won", "0 of 999 won"]
+  expect tab.is_visible("0 of 11 lit")
+  tab.click("Close")
+
+  open_number(tab, "Easy", "3")
+  win(tab, fresh_endless("easy-3"))
+  tab.click("Start over")
+  choose(tab, "Easy")
+  expect title(tab) == "Easy 2"
+
+  open_number(tab, "Easy", "999")
+  win(tab, fresh_endless("easy-999"))
+  tab.click("Next puzzle")
+  expect title(tab) == "Easy 1" and tab.is_visible(won)
+  tab.click("Levels")
+  expect wins(tab)[0] == "3 of 999 won"
+}
+
+test "with every puzzle won but one, that one opens, and the other grades open at 1" {
+  set_time_limit(120s)
+  settings = json.encode(fresh_endless("medium-1").settings)
+  records = Grade.all.flat_map(grade => {
+    List.filled_by(
+      999,
+      i => "\"{grade.name}-{i + 1}\":\{\"settings\":{settings},\"is_won\":{grade != :hard or i != 998}}",
+    )
+  })
+
+  tab = open_blank_tab()
+  tab.store(:local, "sunlight", "\{\"records\":\{{records.join(",")}}}")
+  tab.visit("/")
+  tab.click("Levels")
+  expect wins(tab) == ["999 of 999 won", "999 of 999 won", "998 of 999 won"]
+  tab.click("Hard")
+  expect title(tab) == "Hard 999"
+  choose(tab, "Medium")
+  expect title(tab) == "Medium 1"
+}
+
+test "a puzzle that's opened by its number keeps a move over a reload, and Back leaves it" {
+  (tab, game) = (open_level("Sailboat"), fresh_endless("medium-500"))
+  open_number(tab, "Medium", "500")
+  make(tab, game.puzzle, 4, :drag)
+  moved = dials(tab)
+  tab.reload()
+  expect title(tab) == "Medium 500" and dials(tab) == moved and moved != readings(game)
+
+  // Choosing the puzzle that's open adds nothing for Back to step through.
+  open_number(tab, "Medium", "500")
+  tab.back()
+  expect title(tab) == "Sailboat" and tab.address() == "/"
+}
+
+test "a number that isn't a whole one from 1 to 999 is refused with a sentence" {
+  tab = open_page()
+  open_number(tab, "Hard", each("0", "1000", "2.5", ""))
+  expect tab.is_visible("Type a whole number from 1 to 999.")
+  expect title(tab) == "Kite" and tab.address() == "/"
+  tab.type("Hard number", "12")
+  expect not tab.is_visible("Type a whole number from 1 to 999.")
+  tab.press_in("Hard number", "left")
+  expect tab.is_disabled("Undo")
+  tab.press_in("Hard number", "enter")
+  expect title(tab) == "Hard 12"
+}
+
+test "a puzzle can be chosen from a sent picture whose address already names it" {
+  tab = open_page(address: "/?puzzle=hard-1&picture={one_shard}")
+  choose(tab, "Hard")
+  tab.reload()
+  expect title(tab) == "Hard 1" and tab.address() == "/?puzzle=hard-1"
+}
+
+test "the Studio's question goes unanswered when Back opens an endless puzzle" {
+  tab = open_page(address: "/?puzzle=easy-5")
+  choose(tab, "Studio")
+  tab.press("e")
+  tab.click("Start over")
+  expect tab.is_visible("Scatter it")
+  tab.back()
+  expect title(tab) == "Easy 5" and not tab.is_visible("Scatter it")
+}
+
+test "on a phone, Levels fits, and a refusal is brought into view" {
+  tab = open_page()
+  tab.resize(360, 740)
+  open_number(tab, each("Easy", "Hard"), "0")
+  wait(1s)
+  (sheet, refusal) = (tab.bounding_box(css("dialog")), tab.bounding_box(css(".grade p")))
+  expect not tab.overflows_horizontally(css("dialog"))
+  expect sheet.y <= refusal.y and refusal.y + refusal.height <= sheet.y + sheet.height
 }

@@ -4,6 +4,7 @@ import widgets/dialog
 import widgets/shortcuts
 import ./keys
 import ./rules/brightness { pass_mark }
+import ./rules/endless/id { last_number }
 
 pub view Help(on.close) {
   <dialog.Dialog class="help" aria-label="How to play" on.close={on.close()}>
@@ -18,7 +19,9 @@ pub view Help(on.close) {
         <p>
           "You're at the window, with the sun behind you. Each shard on the sill throws a patch of it on the wall."
         </p>
-        <p><strong>"Aim"</strong>" by dragging a patch, or the shard that throws it."</p>
+        <p>
+          <strong>"Aim"</strong>" by dragging a patch, its number, or the shard that throws it."
+        </p>
         <p>
           <strong>"Spin"</strong>
           " by dragging the knob on its ring, or with the mouse wheel. A patch that's nearly right slips into place."
@@ -30,6 +33,14 @@ pub view Help(on.close) {
         <p>
           <strong>"Mind the clock."</strong>
           " Each picture is judged at its own hour. Where there are two, one setting of the mirrors has to make both."
+        </p>
+        <p>
+          <strong>"Watch both."</strong>
+          " Each of two pictures has a small view of its target and your light at its hour. A shard may serve both, and then Hint and slipping into place go by the one nearest the clock."
+        </p>
+        <p>
+          <strong>"Endless"</strong>
+          ", in Levels, has {last_number} puzzles in each of three grades. A number is the same puzzle for everyone, so you can send a link to one."
         </p>
       </div>
       <shortcuts.Sheet commands={keys.commands}/>

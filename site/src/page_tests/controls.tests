@@ -126,6 +126,15 @@ test "the help lists the keys, which do nothing while it's open" {
   expect not tab.is_visible("Spin clockwise") and readings(tab) == start
 }
 
+test "the help explains the small views and Endless, and fits a phone" {
+  tab = open_page()
+  tab.resize(360, 740)
+  tab.click("How to play")
+  expect tab.has_text(css("dialog"), "a small view of its target and your light at its hour")
+  expect tab.has_text(css("dialog"), "Endless, in Levels, has 999 puzzles in each of three grades")
+  expect not tab.overflows_horizontally(css("dialog"))
+}
+
 test "the sound stays off after a reload" {
   tab = open_page()
   expect tab.attribute("Sound", "aria-pressed") == "true"

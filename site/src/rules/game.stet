@@ -73,6 +73,22 @@ pub data Home { time: Time, patch: Patch }
 // A shard has a place in each picture that it serves. This is the one whose hour is nearest to
 // `time`, and the earlier on a tie.
 pub fn Game.home_of(self, index: Int, time: Time) -> Home? {
+  require 0 <= index < @settings.size
+
+  // It's where the solution puts this shard's patch, in a picture that the shard serves.
+  claim if result is some(home) {
+    any picture in @puzzle.pictures {
+      picture.time == home.time and identical(@puzzle.parts_of(picture)[index], some(home.patch))
+    }
+  }
+
+  // No picture that it serves is nearer, or as near and earlier.
+  claim every picture in @puzzle.pictures {
+    if @puzzle.parts_of(picture)[index] is not none {
+      result is some(home) and is_preferred(home.time, picture.time, time)
+    }
+  }
+
   var nearest: Home? = none
   for picture in @puzzle.pictures {
     patch = @puzzle.parts_of(picture)[index] else continue
@@ -81,6 +97,11 @@ pub fn Game.home_of(self, index: Int, time: Time) -> Home? {
   }
 
   nearest
+}
+
+spec fn is_preferred(hour: Time, other: Time, time: Time) -> Bool {
+  (away, other_away) = ((hour - time).abs(), (other - time).abs())
+  away < other_away or (away == other_away and hour <= other)
 }
 
 fn is_nearer(hour: Time, other: Time, time: Time) -> Bool {

@@ -27,6 +27,9 @@ pub fn Id.read(code: Str) -> Id? {
   if id.code() == code { id } else { none }
 }
 
+// So a link always opens the puzzle that it was copied from, and no two puzzles share their saves.
+pub proof fn every_code_is_read_back(id: Id) { claim Id.read(id.code()) == some(id) }
+
 pub fn Id.next(self) -> Id {
   claim result.grade == @grade
   claim result.number == if @number == 999 { 1 } else { @number + 1 }

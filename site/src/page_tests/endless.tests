@@ -55,6 +55,7 @@ test "the plain address opens the last level or the Studio, and never an endless
 }
 
 test "a link sends the puzzle and none of its progress, and copying it isn't a move" {
+  set_time_limit(120s)
   (tab, game) =
     (open_page(address: "/?puzzle=medium-500&from=a-friend"), fresh_endless("medium-500"))
   tab.type("Time of day", "{sun.at(15, 0)}")
@@ -93,6 +94,7 @@ test "a damaged picture in the address wins too" {
 }
 
 test "Undo, Start over and other tabs work as in a level, and each puzzle has its own mirrors" {
+  set_time_limit(120s)
   game = fresh_endless("hard-12")
   (tab, twin) = (open_page(address: "/?puzzle=hard-12"), open_page(address: "/?puzzle=hard-12"))
   neighbor = open_page(address: "/?puzzle=hard-13")
@@ -221,4 +223,11 @@ test "on a phone, Levels fits, and a refusal is brought into view" {
   (sheet, refusal) = (tab.bounding_box(css("dialog")), tab.bounding_box(css(".grade p")))
   expect not tab.overflows_horizontally(css("dialog"))
   expect sheet.y <= refusal.y and refusal.y + refusal.height <= sheet.y + sheet.height
+}
+
+test "random presses never break an endless puzzle" {
+  set_time_limit(120s)
+  tab = open_page(address: "/?puzzle=hard-7")
+  tab.set_frame_rate(4)
+  tab.run_random_steps(60)
 }

@@ -79,13 +79,20 @@ fn is_in_frame(shard: Shard, setting: Setting, time: Time) -> Bool {
   brightness.frame().contains(patch.whole.center())
 }
 
-// `shards` are the studio's. A link may have been edited, so a shard that's aimed outside the frame
-// is left out here too.
+// The setting of each of the studio's `shards`, or none if the picture doesn't use it. A link may
+// have been edited, so a shard that's aimed outside the frame is left out here too.
+pub fn Gift.used(self, shards: [Shard]) -> List<Setting?> {
+  List.filled_by(shards.size, i => {
+    setting = try (try @settings.get(i))
+    if is_in_frame(shards[i], setting, @time) { some(setting) } else { none }
+  })
+}
+
 pub fn Gift.puzzle(self, shards: [Shard]) -> Puzzle {
   var used = List<Shard>(), solution = List<Setting>()
-  for i, shard in shards {
-    if @settings.get(i) is some(some(setting)) and is_in_frame(shard, setting, @time) {
-      used.push(shard)
+  for i, found in @used(shards) {
+    if found is some(setting) {
+      used.push(shards[i])
       solution.push(setting)
     }
   }

@@ -20,6 +20,7 @@ claim never uses Game.settle except [play.finish_move]
 claim never uses Game.restore except [
   play.resume,
   play.cancel_move,
+  play.start_from,
   keys.press,
   panel.ShardControls,
 ]
@@ -32,6 +33,13 @@ claim before play.scatter() {
 }
 
 claim never uses Game.new except [play.resume, play.scatter]
+
+// Nor is it replaced by a sent picture until they have, and only the button after a win does that.
+claim before play.start_from(reply) {
+  dialog.confirm returned true or play.would_lose_picture(reply) returned false
+}
+
+claim never uses play.start_from except [panel.Victory]
 
 // A picture's hour is saved before its link is copied, and so whether or not the browser allows
 // that. The only other link is an endless puzzle's, which has no hour.

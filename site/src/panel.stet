@@ -44,14 +44,19 @@ pub view Victory() {
         " Let the clock run, and watch the picture drift apart."
       }
     </p>
-    <button class="primary" on.click={play.open(play.place.next())}>
-      match play.place.next() {
-        :studio => "Make your own"
-        :endless(_) => "Next puzzle"
-        else => "Next level"
+    <div class="onward">
+      <button class="primary" on.click={play.open(play.place.next())}>
+        match play.place.next() {
+          :studio => "Make your own"
+          :endless(_) => "Next puzzle"
+          else => "Next level"
+        }
+        <Icon name={icons.arrow_right}/>
+      </button>
+      if play.place is :sent(present) {
+        <button on.click={play.change_picture(present)}>"Change this picture"</button>
       }
-      <Icon name={icons.arrow_right}/>
-    </button>
+    </div>
   </div>
 }
 

@@ -6,6 +6,7 @@ import ./cheer
 import ./clock
 import ./grip { Grip }
 import ./rules/game { Game }
+import ./rules/gift { Gift, Reply }
 import ./rules/mirror { Setting }
 import ./rules/place { Place }
 import ./rules/sun { Time }
@@ -213,6 +214,43 @@ pub fn scatter() {
   before = version(@game.settings)
   @game = Game(@game.puzzle)
   clock.set(game.opening_time(@game.puzzle))
+  save()
+  if version(@game.settings) != before { @history.record(before) }
+}
+
+// Starts the studio over from a picture that was sent.
+pub action change_picture(present: Gift) {
+  skip if running
+
+  reply = present.reply(gift.studio().shards)
+  if would_lose_picture(reply) {
+    agrees = await dialog.confirm(
+      "Replace your picture?",
+      detail: "The Studio has a picture in it, and this one would take its place.",
+      accept: "Replace it",
+      decline: "Keep it",
+      is_destructive: true,
+    )
+
+    if not agrees { return }
+  }
+
+  start_from(reply)
+}
+
+pub fn would_lose_picture(reply: Reply) -> Bool {
+  studio = resume(:studio)
+  is_same = studio.settings == reply.settings and saves.time_of(Place.studio.key()) == reply.time
+  not studio.is_at_start() and not is_same
+}
+
+// This is one step, which Undo takes back.
+pub fn start_from(reply: Reply) {
+  open(:studio)
+  before = version(@game.settings)
+  @game.restore(reply.settings)
+  @selected = reply.selected
+  clock.set(reply.time)
   save()
   if version(@game.settings) != before { @history.record(before) }
 }

@@ -5,6 +5,7 @@ import ./game { Game }
 import ./light
 import ./mirror { Setting, Shard, Slope, Spin }
 import ./puzzle { Flaw, Puzzle, Request }
+import ./spares
 import ./sun { Time }
 
 // The studio's shards are those of one broken mirror. Links depend on them, so they mustn't change.
@@ -98,6 +99,18 @@ pub fn Gift.puzzle(self, shards: [Shard]) -> Puzzle {
   }
 
   Puzzle(used, solution, [Request { name: "Picture", time: @time }])
+}
+
+// How the studio starts from a sent picture.
+pub data Reply { settings: List<Setting>, time: Time, selected: Int }
+
+pub fn Gift.reply(self, shards: [Shard]) -> Reply {
+  used = @used(shards)
+  Reply {
+    settings: spares.fill_in(shards, used, @time),
+    time: @time,
+    selected: used.find_where(it => it is not none) else panic("a dark picture is never opened"),
+  }
 }
 
 // The code is the time and then each setting, as in "43200_-950.120.45_x", where x is a shard that

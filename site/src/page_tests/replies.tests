@@ -1,0 +1,231 @@
+// A picture that was sent and won can be changed in the studio.
+import json { Json }
+import test_tabs { BrowserTab, css, wait }
+import ./player {
+  camera_of, dials, drag, fresh, fresh_endless, matches, open_level, open_page, ring_at, time_shown,
+  win,
+}
+import ../rules/brightness
+import ../rules/game { Game }
+import ../rules/gift { Gift }
+import ../rules/mirror { Setting }
+import ../rules/space { point }
+
+with test_tabs
+
+const change = "Change this picture"
+const question = "Replace your picture?"
+
+const one_shard = "43200_-680.1880.98_x_x_x_x_x_x"
+const three_shards = "48630_x_-810.40.40_x_-1190.-1530.200_x_-800.-2890.310_x"
+const seven_shards = "39600_-900.2670.0_-890.2490.50_-1140.1630.100_-1100.1030.150_-1140.440.200_-890.-500.250_-900.-670.300"
+
+fn read_gift(code: Str) -> Gift { Gift.read(code) else panic("the code is damaged") }
+
+fn title(tab: BrowserTab) -> Text { tab.texts(css("aside h2")).join("") }
+
+fn selected(tab: BrowserTab) -> Text { tab.texts(css(".picker [aria-pressed=true]")).join("") }
+
+fn copy_link(tab: BrowserTab) -> Text {
+  tab.set_clipboard("")
+  tab.click("Copy a link")
+  (tab.copied() else "").cut('=').1 else panic("the link has no code")
+}
+
+fn win_sent(tab: BrowserTab, code: Str) {
+  tab.visit("/?picture={code}")
+  wait(50ms)
+  expect title(tab) == "A gift of light" and not tab.is_visible(change)
+  game = Game(read_gift(code).puzzle(gift.studio().shards))
+  for shard in 0..game.settings.size { player.place(tab, game, shard) }
+  expect matches(tab) == ["100%"]
+}
+
+fn open_won(code: Str) -> BrowserTab {
+  tab = open_page()
+  win_sent(tab, code)
+  tab
+}
+
+// The studio as the page has saved it.
+fn saved_studio(tab: BrowserTab) -> Game {
+  progress = json.decode<Progress>(tab.stored(:local, "sunlight") else "")
+  var sill = Game(gift.studio())
+  sill.restore(progress.records.get("Studio")?.settings else panic("the studio isn't saved"))
+  sill
+}
+
+data Record { settings: List<Setting> }
+Record is Json
+data Progress { records: Map<Text, Record> }
+Progress is Json
+
+test "a sent picture that's been won opens in the studio, with the other shards beside the frame" {
+  tab = open_won(one_shard)
+  tab.click(change)
+  expect title(tab) == "Studio" and tab.address() == "/" and time_shown(tab) == "12:00"
+  expect tab.count(css(".picker button")) == 7 and selected(tab) == "1"
+  expect tab.texts(css(".reading")) == ["-6.8°", "18.8°", "98°"]
+  for patch in saved_studio(tab).patches(43200)[1..] {
+    middle = patch?.whole.center() else panic("a shard throws nothing")
+    expect not brightness.frame().contains(middle) and player.has_patch(tab, middle)
+  }
+}
+
+test "the shards get their studio numbers, and the link's hour is saved, though the clock ran" {
+  tab = open_won(three_shards)
+  expect tab.texts(css(".picker button")) == ["1", "2", "3"]
+  tab.click("Let the clock run")
+  wait(500ms)
+  expect time_shown(tab) != "13:30" and tab.is_visible("Stop the clock")
+  tab.click(change)
+  wait(500ms)
+  expect time_shown(tab) == "13:30" and tab.is_visible("Let the clock run") and selected(tab) == "2"
+  readings = dials(tab)
+  expect [readings[1], readings[3], readings[5]]
+    == ["-8.1° 0.4° 40°", "-11.9° -15.3° 200°", "-8.0° -28.9° 310°"]
+  tab.reload()
+  expect copy_link(tab) == three_shards
+}
+
+test "a spare that's dragged in is added to the picture, and the rest are as they were sent" {
+  set_time_limit(120s)
+  (width, height) = each((1280, 800), (360, 740))
+  tab = open_won(three_shards)
+  tab.resize(width, height)
+  tab.click(change)
+  tab.reload()
+  wait(50ms)
+  (sill, lens) = (saved_studio(tab), camera_of(tab))
+  start = ring_at(sill, 4, sill.settings[4], 48630).center
+  drag(tab, lens.from_wall(start), lens.from_wall(point(0.0, 0.0)))
+  tab.click("Try it")
+  expect tab.is_visible("Picture at 13:30") and tab.count(css(".picker button")) == 4
+  var answer = read_gift(tab.address().cut('=').1 else "")
+  expect answer.settings[4].take() is not none and answer.code() == three_shards
+}
+
+test "a win that's a little off gives the link's setting, and Back returns to it as it was" {
+  set_time_limit(120s)
+  tab = open_won(seven_shards)
+  tab.click("Shard 4, in place")
+  tab.type("Spin", "151")
+  wait(500ms)
+  expect matches(tab) == ["99%"]
+  won = dials(tab)
+  tab.click(change)
+  expect dials(tab)[3] == "-11.0° 10.3° 150°" and copy_link(tab) == seven_shards
+  tab.back()
+  expect title(tab) == "A gift of light" and tab.is_visible(change) and matches(tab) == ["99%"]
+  expect dials(tab) == won and won[3] == "-11.0° 10.3° 151°"
+}
+
+test "Make your own leaves the studio as it was, and the button goes when the win does" {
+  start = dials(open_level("Studio"))
+  tab = open_won(one_shard)
+  tab.click("Make your own")
+  expect title(tab) == "Studio" and dials(tab) == start
+  tab.back()
+  expect tab.is_visible(change)
+  tab.click("Start over")
+  expect not tab.is_visible(change)
+}
+
+test "a level or an endless puzzle that's won has no such button" {
+  (address, game) = each(("/", fresh("Kite")), ("/?puzzle=easy-1", fresh_endless("easy-1")))
+  tab = open_page(address: address)
+  win(tab, game)
+  expect tab.is_visible("The desk has its light.") and not tab.is_visible(change)
+}
+
+test "a shard that an edited link aims outside the frame isn't the one that's selected" {
+  tab = open_won("43200_7000.0.0_x_x_-900.0.30_x_x_x")
+  tab.click(change)
+  expect selected(tab) == "4" and copy_link(tab) == "43200_x_x_x_-900.0.30_x_x_x"
+}
+
+// The studio has a picture of the player's own, at 12:20, when a sent one is won.
+fn open_won_over_own() -> (BrowserTab, Text) {
+  tab = open_level("Studio")
+  tab.type("Tilt", "-680")
+  tab.type("Lean", "1880")
+  tab.type("Time of day", "44400")
+  own = copy_link(tab)
+  win_sent(tab, three_shards)
+  (tab, own)
+}
+
+test "a picture that's in the studio is replaced only after a yes, and Undo brings it back" {
+  (tab, own) = open_won_over_own()
+  tab.click(change)
+  expect tab.is_visible(question) and tab.is_focused("Keep it")
+  tab.click("Replace it")
+  expect tab.address() == "/" and selected(tab) == "2" and copy_link(tab) == three_shards
+  tab.click("Undo")
+  expect tab.is_disabled("Undo")
+  tab.reload()
+  expect copy_link(tab) == own
+}
+
+test "any other answer keeps that picture, and all else that's saved" {
+  set_time_limit(120s)
+  answer = each("keep", "enter", "escape", "reload", "back")
+  (tab, own) = open_won_over_own()
+  saved = tab.stored(:local, "sunlight")
+  tab.click(change)
+  expect tab.is_visible(question)
+  tab.press("e")
+  match answer {
+    "keep" => tab.click("Keep it")
+    "reload" => tab.reload()
+    "back" => tab.back()
+    else => tab.press(answer)
+  }
+
+  wait(500ms)
+  expect not tab.is_visible(question) and tab.stored(:local, "sunlight") == saved
+  if answer != "back" { tab.click("Make your own") }
+  expect copy_link(tab) == own
+}
+
+test "a second press asks only if the studio has changed since the first" {
+  tab = open_won(one_shard)
+  for _ in 0..2 {
+    tab.click(change)
+    expect title(tab) == "Studio" and not tab.is_visible(question)
+    tab.back()
+  }
+
+  tab.forward()
+  if each(false, true) {
+    tab.click("Shard 7")
+    tab.press_in("Spin", "right")
+  } else {
+    tab.type("Time of day", "43500")
+    _ = copy_link(tab)
+  }
+
+  tab.back()
+  tab.click(change)
+  expect tab.is_visible(question)
+}
+
+test "a picture that's made in another tab is asked about, and that tab follows a yes" {
+  maker = open_level("Studio")
+  tab = open_won(three_shards)
+  maker.press("e")
+  wait(500ms)
+  tab.click(change)
+  tab.click("Replace it")
+  wait(50ms)
+  expect time_shown(maker) == "13:30" and dials(maker) == dials(tab)
+  expect maker.is_disabled("Undo") and tab.is_enabled("Undo")
+}
+
+test "the picture arrives even when the browser can't save it" {
+  tab = open_won(three_shards)
+  tab.set_storage_full(true)
+  tab.click(change)
+  wait(50ms)
+  expect time_shown(tab) == "13:30" and copy_link(tab) == three_shards
+}

@@ -75,7 +75,8 @@ input[type="range"] { width: 100%; }
 .message { min-height: 5.25rem; }
 .victory { display: grid; gap: 0.6rem; }
 .onward { display: flex; flex-wrap: wrap; gap: 0.4rem; }
-.onward button { flex: auto; gap: 0.25rem; padding-inline: 0.4rem; }
+.onward button { flex: auto; }
+.onward:has(button + button) button { gap: 0.25rem; padding-inline: 0.4rem; }
 .victory strong { color: var(--gold); }
 
 dialog { background: #1b1c2c; }

@@ -42,6 +42,10 @@ pub view Help(on.close) {
           <strong>"Endless"</strong>
           ", in Levels, has {last_number} puzzles in each of three grades. A number is the same puzzle for everyone, so you can send a link to one."
         </p>
+        <p>
+          <strong>"Answer a friend."</strong>
+          " Once you've won a picture from a link, “Change this picture” opens it in the Studio, where you can add to it and send it back."
+        </p>
       </div>
       <shortcuts.Sheet commands={keys.commands}/>
     </div>

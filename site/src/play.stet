@@ -225,8 +225,7 @@ pub action change_picture(present: Gift) {
   reply = present.reply(gift.studio().shards)
   if would_lose_picture(reply) {
     agrees = await dialog.confirm(
-      "Replace your picture?",
-      detail: "The Studio has a picture in it, and this one would take its place.",
+      "Replace your Studio picture?",
       accept: "Replace it",
       decline: "Keep it",
       is_destructive: true,

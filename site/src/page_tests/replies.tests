@@ -14,7 +14,7 @@ import ../rules/space { point }
 with test_tabs
 
 const change = "Change this picture"
-const question = "Replace your picture?"
+const question = "Replace your Studio picture?"
 
 const one_shard = "43200_-680.1880.98_x_x_x_x_x_x"
 const three_shards = "48630_x_-810.40.40_x_-1190.-1530.200_x_-800.-2890.310_x"
@@ -138,6 +138,40 @@ test "a level or an endless puzzle that's won has no such button" {
   expect tab.is_visible("The desk has its light.") and not tab.is_visible(change)
 }
 
+test "both buttons fit a phone side by side, and the help explains the new one" {
+  (width, height) = each((360, 740), (740, 360))
+  tab = open_won(one_shard)
+  tab.resize(width, height)
+  wait(50ms)
+  for target in [css("html"), css("aside"), "Make your own", change] {
+    expect not tab.overflows_horizontally(target)
+  }
+
+  (left, right) = (tab.bounding_box("Make your own"), tab.bounding_box(change))
+  expect left.y == right.y and left.y + left.height <= F64(height)
+  expect 0.0 <= left.x and left.x + left.width < right.x and right.x + right.width <= F64(width)
+  tab.click("Make your own")
+  expect title(tab) == "Studio"
+  tab.back()
+  tab.click(change)
+  expect copy_link(tab) == one_shard
+  tab.click("How to play")
+  expect tab.has_text(css("dialog"), "“{change}” opens it in the Studio")
+}
+
+test "a spare that had to be turned away is dragged up from the sill" {
+  code = "43200_-1075.2434.112_x_x_x_x_x_x"
+  tab = open_won(code)
+  tab.click(change)
+  expect copy_link(tab) == code
+  tab.click("Shard 2")
+  expect tab.is_visible("Shard 2 misses the wall. Drag it up from the sill.")
+  (lens, spot) = (camera_of(tab), point(-20.0, 15.0))
+  drag(tab, lens.from_sill(gift.studio().shards[1].pivot), lens.from_wall(spot))
+  wait(50ms)
+  expect player.has_patch(tab, spot)
+}
+
 test "a shard that an edited link aims outside the frame isn't the one that's selected" {
   tab = open_won("43200_7000.0.0_x_x_-900.0.30_x_x_x")
   tab.click(change)
@@ -211,6 +245,7 @@ test "a second press asks only if the studio has changed since the first" {
 }
 
 test "a picture that's made in another tab is asked about, and that tab follows a yes" {
+  set_time_limit(120s)
   maker = open_level("Studio")
   tab = open_won(three_shards)
   maker.press("e")

@@ -83,6 +83,14 @@ fn is_in_frame(shard: Shard, setting: Setting, time: Time) -> Bool {
 // The setting of each of the studio's `shards`, or none if the picture doesn't use it. A link may
 // have been edited, so a shard that's aimed outside the frame is left out here too.
 pub fn Gift.used(self, shards: [Shard]) -> List<Setting?> {
+  claim result.size == shards.size
+  claim every i, found in result {
+    match @settings.get(i) {
+      some(some(setting)) if is_in_frame(shards[i], setting, @time) => found == setting
+      else => found is none
+    }
+  }
+
   List.filled_by(shards.size, i => {
     setting = try (try @settings.get(i))
     if is_in_frame(shards[i], setting, @time) { some(setting) } else { none }
@@ -90,6 +98,12 @@ pub fn Gift.used(self, shards: [Shard]) -> List<Setting?> {
 }
 
 pub fn Gift.puzzle(self, shards: [Shard]) -> Puzzle {
+  // The settings that arrive in the studio are the very ones that solve the puzzle, at its hour.
+  claim if succeeds { result.solution == @used(shards).filter_map(found => found) }
+  claim if succeeds {
+    result.pictures.size == 1 and result.pictures[0].time == @time
+  }
+
   var used = List<Shard>(), solution = List<Setting>()
   for i, found in @used(shards) {
     if found is some(setting) {
@@ -105,6 +119,18 @@ pub fn Gift.puzzle(self, shards: [Shard]) -> Puzzle {
 pub data Reply { settings: List<Setting>, time: Time, selected: Int }
 
 pub fn Gift.reply(self, shards: [Shard]) -> Reply {
+  spec in_picture = @used(shards)
+  claim result.time == @time and result.settings.size == shards.size
+
+  // Each shard that the picture uses has the link's setting, under its own number.
+  claim every i, found in in_picture {
+    found is none or @settings.get(i) == some(some(result.settings[i]))
+  }
+
+  // The lowest of those is selected.
+  claim 0 <= result.selected < shards.size and in_picture[result.selected] is not none
+  claim every i in 0..result.selected { in_picture[i] is none }
+
   used = @used(shards)
   Reply {
     settings: spares.fill_in(shards, used, @time),

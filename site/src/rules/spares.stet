@@ -16,6 +16,8 @@ fn down_and_up(heights: [F64]) -> List<Point> {
 // Gives a setting to each shard that has none in `picture`.
 pub fn fill_in(shards: [Shard], picture: [Setting?], time: Time) -> List<Setting> {
   require picture.size == shards.size
+  claim result.size == shards.size
+  claim every i, found in picture { found is none or found == result[i] }
 
   var search = Search { time }
   for i, found in picture {

@@ -26,6 +26,15 @@ pub fn open_page(address: Str = "/") -> BrowserTab {
   tab
 }
 
+pub fn open_touch_screen(width: Int, height: Int, address: Str = "/") -> BrowserTab {
+  tab = open_blank_tab()
+  tab.add_touch_screen()
+  tab.resize(width, height)
+  tab.visit(address)
+  wait(50ms)
+  tab
+}
+
 pub fn open_level(title: Str) -> BrowserTab {
   tab = open_page()
   tab.click("Levels")
@@ -89,6 +98,13 @@ pub fn drag(tab: BrowserTab, from: Point, to: Point) {
   if (to - from).length() < 5.0 { point_to(tab, from + 20.0) }
   point_to(tab, to)
   tab.pointer_up()
+}
+
+// Puts a finger down at the first of these points of the window, and lifts it at the last.
+pub fn touch(tab: BrowserTab, path: [Point]) {
+  tab.finger_down(css("main"), path[0].x, path[0].y)
+  for pixel in path[1..] { tab.finger_move(css("main"), pixel.x, pixel.y) }
+  tab.finger_up()
 }
 
 pub fn ring_at(game: Game, shard: Int, setting: Setting, time: Time) -> grip.Ring {

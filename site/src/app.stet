@@ -9,6 +9,7 @@ import ./play
 import ./rules/game { Game }
 import ./saves
 import ./sharing
+import ./slider
 import ./stage { Stage }
 
 // Only the player moves a mirror, and never the clock. These four calls are all that can set one,
@@ -53,7 +54,7 @@ view Page() {
 
   <main class="desk dark" on.keydown={keys.press(event)}>
     <Stage/>
-    <aside>
+    <aside on.scroll={slider.glide()} on.scrollend={slider.glide.stop()}>
       <header class="row">
         <h1>"Sunlight for the Desk"</h1>
         <button

@@ -6,6 +6,7 @@ import ./play
 import ./rules/brightness { pass_mark }
 import ./rules/mirror { Setting, max_slope, steps_per_degree }
 import ./rules/sun { clock_text }
+import ./slider { Slider }
 import ./stage
 
 // Each picture that's wanted, with how well it's matched at its own hour.
@@ -73,23 +74,16 @@ pub view ClockControls() {
         }
       </button>
     </div>
-    <input
-      type="range"
+    <Slider
       aria-label="Time of day"
       aria-valuetext={clock_text(clock.time)}
       min={sun.morning}
       max={sun.evening}
       step="300"
-      value={clock.time}
-      on.keydown={keep_arrows(event)}
-      on.input={play.set_clock(value)}
+      position={clock.time}
+      on.slide={play.set_clock(value)}
     />
   </section>
-}
-
-// A slider that has the focus gets the arrow keys, in place of the page's shortcuts.
-fn keep_arrows(event: KeyEvent) {
-  if event.key.starts_with("Arrow") { event.stop_propagation() }
 }
 
 fn slope_text(slope: Int) -> Text { "{(F64(slope) / F64(steps_per_degree)).to_fixed(1)}°" }
@@ -121,13 +115,12 @@ pub view ShardControls() {
       on.turn={play.nudge(Setting { ..play.setting, lean: value })}
     />
     <Dial label="Spin" reading="{play.setting.spin}°">
-      <input
-        type="range"
+      <Slider
         aria-label="Spin"
         min="0"
         max="359"
-        value={play.setting.spin}
-        on.input={play.nudge(Setting { ..play.setting, spin: value })}
+        position={play.setting.spin}
+        on.slide={play.nudge(Setting { ..play.setting, spin: value })}
       />
     </Dial>
     <div class="row">
@@ -146,21 +139,20 @@ pub view ShardControls() {
 
 view SlopeDial(label: Str, slope: mirror.Slope, on.turn: mirror.Slope) {
   <Dial label={label} reading={slope_text(slope)}>
-    <input
-      type="range"
+    <Slider
       aria-label={label}
       aria-valuetext={slope_text(slope)}
       min={-max_slope}
       max={max_slope}
       step="10"
-      value={slope}
-      on.input={on.turn(value)}
+      position={slope}
+      on.slide={on.turn(value)}
     />
   </Dial>
 }
 
 view Dial(label: Str, reading: Str, children: view()) {
-  <div class="dial" on.keydown={keep_arrows(event)}>
+  <div class="dial">
     <span aria-hidden="true">{label}</span>
     children()
     <span class="reading" aria-hidden="true">{reading}</span>

@@ -104,6 +104,17 @@ test "a swipe from a slider doesn't stop a running clock" {
   expect tab.is_visible("Stop the clock")
 }
 
+test "a second finger that lands on a slider during a scroll doesn't set it" {
+  tab = open_touch_screen(390, 800)
+  tab.finger_down(css("main"), 4.0, 700.0)
+  tab.finger_move(css("main"), 4.0, 640.0)
+  second = along(tab, "Spin", 0.1)
+  tab.finger_down(css("main"), second.x, second.y, finger: 2)
+  tab.finger_up(finger: 2)
+  tab.finger_up()
+  expect readings(tab) == kite_dials
+}
+
 // A test's finger can't fling the panel, so this sends the event that a gliding panel does.
 test "a touch that stops the panel gliding isn't a tap, but the next one is" {
   tab = open_scrolled("Kite")

@@ -1,7 +1,9 @@
-import test_tabs { css, wait }
+import test_tabs { BrowserTab, css, wait }
 import ./player {
-  camera_of, color_at, fresh, is_lit, matches, open_level, open_page, place, ring_at, room,
+  camera_of, color_at, fresh, is_lit, matches, open_level, open_page, open_touch_screen, place,
+  ring_at, room, touch,
 }
+import ../rules/mirror { Setting }
 import ../rules/space { point }
 import ../rules/sun
 
@@ -41,6 +43,40 @@ test "Kite starts with all of its patch and its knob in view, and can be won fro
   expect matches(tab) == ["0%"]
   place(tab, game, 0)
   expect matches(tab) == ["100%"]
+}
+
+// The frame is 60 by 48 centimeters, and keeps that shape if the canvas isn't stretched.
+fn expect_room_to_fit(tab: BrowserTab, width: Int, height: Int) {
+  box = tab.bounding_box(room())
+  expect camera_of(tab).wall_scale * 60.0 >= 100.0
+  expect tab.attribute(room(), "width") == "{box.width.round()}"
+  expect tab.attribute(room(), "height") == "{box.height.round()}"
+  expect box.x == 0.0 and box.y == 0.0 and box.width <= F64(width) and box.height <= F64(height)
+}
+
+fn win_kite_by_finger(tab: BrowserTab) {
+  (lens, game, time) = (camera_of(tab), fresh("Kite"), sun.at(11, 0))
+  (start, solution) = (game.settings[0], game.puzzle.solution[0])
+  goal = ring_at(game, 0, solution, time)
+  aimed = ring_at(game, 0, Setting { ..solution, spin: start.spin }, time)
+  touch(tab, [ring_at(game, 0, start, time).center, goal.center].map(it => lens.from_wall(it)))
+  touch(tab, [aimed.knob, goal.knob].map(it => lens.from_wall(it)))
+  expect matches(tab) == ["100%"]
+}
+
+test "in a small, wide window the room is in proportion, and a finger can win Kite" {
+  (width, height) = each((360, 340), (390, 370), (412, 380), (480, 320), (320, 300))
+  tab = open_touch_screen(width, height)
+  expect_room_to_fit(tab, width, height)
+  win_kite_by_finger(tab)
+}
+
+test "a finger can win Kite once a phone's screen has been split" {
+  tab = open_touch_screen(360, 740)
+  tab.resize(360, 340)
+  wait(50ms)
+  expect_room_to_fit(tab, 360, 340)
+  win_kite_by_finger(tab)
 }
 
 test "the pointer still finds its patch once the window has changed size" {

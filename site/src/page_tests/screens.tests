@@ -3,8 +3,11 @@ import ./player {
   camera_of, color_at, fresh, is_lit, matches, open_level, open_page, open_touch_screen, place,
   ring_at, room, touch,
 }
+import ../camera { Camera }
+import ../grip { knob_radius, number_radius }
+import ../paint/windowsill
 import ../rules/mirror { Setting }
-import ../rules/space { point }
+import ../rules/space { Point, point }
 import ../rules/sun
 
 with test_tabs
@@ -77,6 +80,73 @@ test "a finger can win Kite once a phone's screen has been split" {
   wait(50ms)
   expect_room_to_fit(tab, 360, 340)
   win_kite_by_finger(tab)
+}
+
+fn is_on_canvas(lens: Camera, pixel: Point, radius: F64) -> Bool {
+  radius <= pixel.x <= lens.width - radius and radius <= pixel.y <= lens.height - radius
+}
+
+// These go by the least sizes, and by each side of the widths at which the layout changes.
+const widths = [320, 360, 412, 452, 479, 480, 481, 600, 896, 897, 2560]
+const heights = [300, 320, 380, 479, 600, 1440]
+
+test "from 320 by 300 up, the whole room is in view, and every control can be scrolled to" {
+  set_time_limit(120s)
+  title = each("Kite", "Hat trick")
+  (tab, game) = (open_level(title), fresh(title))
+  for width in widths {
+    for height in heights {
+      tab.resize(width, height)
+      wait(20ms)
+      expect_room_to_fit(tab, width, height)
+      lens = camera_of(tab)
+      for glass in game.mirrors() {
+        expect is_on_canvas(lens, windowsill.tag_of(lens, glass), number_radius)
+      }
+
+      if title == "Kite" {
+        knob = ring_at(game, 0, game.settings[0], sun.at(11, 0)).knob
+        expect is_on_canvas(lens, lens.from_wall(knob), knob_radius)
+      }
+
+      expect not tab.overflows_horizontally(css("html, aside"))
+      panel = tab.bounding_box(css("aside"))
+      expect not panel.overlaps(tab.bounding_box(room()))
+        and panel.y + panel.height < F64(height) + 0.1
+      for control in tab.bounding_boxes(css("aside :is(button, input)")) {
+        expect control.height <= panel.height and control.width >= 24.0
+        expect panel.x <= control.x and control.x + control.width <= F64(width)
+      }
+    }
+  }
+}
+
+test "in the smallest windows, the notice, the dialogs and the Studio's controls fit too" {
+  (width, height) = each((320, 300), (480, 300))
+  tab = open_touch_screen(width, height)
+  tab.type("Time of day", "{sun.noon}")
+  expect not tab.overflows_horizontally(css(".stage, .notice p"))
+  tab.click("Go to 11:00")
+  for (opener, closer) in [
+    ("How to play", "Close"), ("Levels", "Studio"), ("Start over", "Scatter it"),
+  ] {
+    tab.press_in("Spin", "right")
+    tab.click(opener)
+    box = tab.bounding_box(css("dialog"))
+    expect box.x >= 0.0 and box.x + box.width <= F64(width)
+    expect box.y >= 0.0 and box.y + box.height <= F64(height)
+    expect not tab.overflows_horizontally(css("html, aside, dialog"))
+    tab.click(closer)
+  }
+}
+
+test "even in a window that's under the limit, the room isn't stretched" {
+  tab = open_page()
+  tab.resize(240, 150)
+  wait(50ms)
+  box = tab.bounding_box(room())
+  expect tab.attribute(room(), "width") == "{box.width.round()}"
+  expect tab.attribute(room(), "height") == "{box.height.round()}"
 }
 
 test "the pointer still finds its patch once the window has changed size" {

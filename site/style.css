@@ -11,7 +11,7 @@
 
 /* The room takes all of the window that the panel doesn't need. */
 .desk { display: grid; grid-template-columns: minmax(0, 1fr) 21rem; height: 100dvh; }
-.stage { position: relative; min-height: 0; }
+.stage { position: relative; min-height: 0; container-type: size; }
 .stage canvas { position: absolute; inset: 0; width: 100%; height: 100%; touch-action: none; }
 canvas.can-grab { cursor: grab; }
 canvas.grabbing { cursor: grabbing; }
@@ -149,8 +149,9 @@ dialog.help { width: min(44rem, 94vw); max-width: none; }
 .share .row { --gap: 0.5rem; }
 .tiles [aria-label="Studio"] svg { flex: none; width: 2.5rem; color: var(--gold); }
 
-/* On a narrow screen the room stays at the top, and the panel scrolls beneath it. */
-@media (max-width: 56rem) and (orientation: portrait) {
+/* On a narrow screen the room stays at the top, and the panel scrolls beneath it. Under 30rem the
+   two don't fit side by side, whatever the window's shape. */
+@media (max-width: 56rem) and (orientation: portrait), (width < 30rem) {
   .desk { grid-template: min(104vw, 58dvh) minmax(0, 1fr) / minmax(0, 1fr); }
   aside { gap: 0.75rem; padding: 0.75rem 1rem 1.25rem; border-inline-start: 0; }
   aside > section { padding-top: 0.75rem; }
@@ -161,7 +162,13 @@ dialog.help { width: min(44rem, 94vw); max-width: none; }
   .notice p { font-size: 0.75rem; padding-block: 0.15rem; }
 }
 
-@media (max-width: 56rem) and (orientation: landscape) {
+@media (30rem <= width <= 56rem) and (orientation: landscape) {
   .desk { grid-template-columns: minmax(0, 1fr) 18.5rem; }
   aside { padding-inline: 0.9rem; }
+}
+
+/* A small room has no space over the frame, so there the notice lies over the desk. */
+@container (width < 19rem) or (height < 15rem) {
+  .notice { inset-block: auto 25%; }
+  .notice p { flex-wrap: wrap; justify-content: center; gap: 0 0.75rem; padding: 0.1rem 0.6rem; font-size: 0.75rem; }
 }

@@ -127,7 +127,7 @@ fn spin_by_wheel(event: PointerEvent) {
 fn follow_size(canvas: HTMLCanvasElement) {
   ResizeObserver(_ => {
     box = canvas.get_bounding_client_rect()
-    if box.width >= 100.0 and box.height >= 100.0 { @lens = Camera(box.width, box.height) }
+    if box.width > 0.0 and box.height > 0.0 { @lens = Camera(box.width, box.height) }
   }).observe(canvas)
 }
 

@@ -126,6 +126,7 @@ test "in the smallest windows, the notice, the dialogs and the Studio's controls
   tab = open_touch_screen(width, height)
   tab.type("Time of day", "{sun.noon}")
   expect not tab.overflows_horizontally(css(".stage, .notice p"))
+  expect tab.bounding_box(css(".notice p")).y > camera_of(tab).from_wall(point(0.0, -24.0)).y
   tab.click("Go to 11:00")
   for (opener, closer) in [
     ("How to play", "Close"), ("Levels", "Studio"), ("Start over", "Scatter it"),

@@ -1,4 +1,4 @@
-import test_tabs { becomes_true, css, wait }
+import test_tabs { BrowserTab, becomes_true, css, wait }
 import ./player {
   Move, camera_of, dials, drag, fresh, has_patch, is_lit, kite_start, make, matches, open_page,
   place, time_shown,
@@ -93,4 +93,20 @@ test "a move that's made while the clock is being wound is the one that it would
   }
 
   expect outcomes[1] == outcomes[0] and outcomes[2] == outcomes[0]
+}
+
+const with_seconds = "/?picture=48630_x_-810.40.40_x_-1190.-1530.200_x_-800.-2890.310_x"
+
+fn notices(tab: BrowserTab) -> List<Text> { tab.texts(css(".notice span")) }
+
+test "the slider reaches a picture's hour that has seconds, and its keys step on from there" {
+  tab = open_page(address: with_seconds)
+  tab.type("Time of day", "{sun.at(13, 20)}")
+  expect notices(tab) == ["The picture is due at 13:30."]
+  tab.type("Time of day", "{sun.at(13, 30)}")
+  expect notices(tab).is_empty()
+  tab.press_in("Time of day", "right")
+  expect time_shown(tab) == "13:35"
+  tab.press_in("Time of day", "left")
+  expect time_shown(tab) == "13:30" and notices(tab).is_empty()
 }

@@ -88,6 +88,15 @@ test "the shards get their studio numbers, and the link's hour is saved, though 
   expect copy_link(tab) == three_shards
 }
 
+test "sliding the clock away and back leaves the link as it was, to the second" {
+  tab = open_won(three_shards)
+  tab.click(change)
+  for time in ["48000", "48600"] { tab.type("Time of day", time) }
+  expect copy_link(tab) == three_shards
+  tab.type("Time of day", "48300")
+  expect copy_link(tab).starts_with("48300_")
+}
+
 test "a spare that's dragged in is added to the picture, and the rest are as they were sent" {
   set_time_limit(120s)
   (width, height) = each((1280, 800), (360, 740))

@@ -8,6 +8,9 @@ import ./stage
 // `go_to` is an hour that the notice offers to wind the clock to.
 data Message { text: Text, go_to: Time? = none }
 
+// Nobody is told to go to the time that the clock already reads.
+tested claim if message()?.go_to is some(time) { clock_text(time) != clock_text(clock.time) }
+
 fn message() -> Message? {
   if clock.is_moving or play.is_won { return none }
   about_the_hour() else about_spills() else about_the_light()

@@ -9,7 +9,7 @@ import ./rules/game { Game }
 import ./rules/gift { Gift, Reply }
 import ./rules/mirror { Setting }
 import ./rules/place { Place }
-import ./rules/sun { Time }
+import ./rules/sun { Time, clock_text }
 import ./saves
 
 pub var place = last_played()
@@ -48,6 +48,11 @@ live hours = if @place == :studio {
   List<Time>.filled(1, saves.time_of(@place.key()) else sun.noon)
 } else {
   @puzzle.pictures.map(picture => picture.time)
+}
+
+// The clock shows no seconds, so once it has stopped, reading as an hour has to mean being at it.
+tested claim clock.is_moving or every hour in @hours {
+  clock.time == hour or clock_text(clock.time) != clock_text(hour)
 }
 
 // The number of the picture whose hour the clock is nearest to.

@@ -1,8 +1,11 @@
+import json
 import test_tabs { BrowserTab, becomes_true, css, wait }
 import ./player {
-  Move, camera_of, dials, drag, fresh, has_patch, is_lit, kite_start, make, matches, open_page,
-  place, time_shown,
+  Move, camera_of, dials, drag, fresh, has_patch, is_lit, kite_start, make, matches, open_level,
+  open_page, place, time_shown,
 }
+import ../rules/game { Game }
+import ../rules/gift
 import ../rules/space { point }
 import ../rules/sun
 
@@ -109,4 +112,53 @@ test "the slider reaches a picture's hour that has seconds, and its keys step on
   expect time_shown(tab) == "13:35"
   tab.press_in("Time of day", "left")
   expect time_shown(tab) == "13:30" and notices(tab).is_empty()
+}
+
+// A running clock takes about a fifth of a second to leave the minute that it starts in.
+fn run_for_a_moment(tab: BrowserTab) {
+  before = time_shown(tab)
+  tab.click("Let the clock run")
+  wait(70ms)
+  expect time_shown(tab) == before and tab.is_visible("Stop the clock")
+}
+
+fn expect_kites_hour(tab: BrowserTab) {
+  expect tab.is_visible("Let the clock run") and time_shown(tab) == "11:00"
+  expect notices(tab).is_empty() and tab.attribute("Kite at 11:00", "aria-pressed") == "true"
+}
+
+test "however the clock is stopped while it reads a picture's hour, it's at that hour" {
+  tab = open_page()
+  run_for_a_moment(tab)
+  tab.click("Stop the clock")
+  expect_kites_hour(tab)
+  run_for_a_moment(tab)
+  tab.press("p")
+  expect_kites_hour(tab)
+  for move in Move.all {
+    run_for_a_moment(tab)
+    make(tab, fresh("Kite").puzzle, 0, move)
+    expect_kites_hour(tab)
+  }
+}
+
+test "in the Studio, a clock that's stopped while it reads the saved hour gives the same link" {
+  tab = open_level("Studio")
+  tab.type("Tilt", "-680")
+  tab.type("Lean", "1880")
+  run_for_a_moment(tab)
+  tab.click("Try it")
+  expect tab.address().starts_with("/?picture=43200_")
+}
+
+test "Start over and Undo set the Studio's hour exactly, though the two read the same" {
+  tab = open_page()
+  settings = json.encode(Game(gift.studio()).settings)
+  record = "\{\"Studio\":\{\"settings\":{settings},\"time\":43230}}"
+  tab.store(:local, "sunlight", "\{\"last_played\":\"Studio\",\"records\":{record}}")
+  tab.reload()
+  for (button, hour) in [("Start over", 43200), ("Undo", 43230)] {
+    tab.click(button)
+    expect (tab.stored(:local, "sunlight") else "").contains("\"time\":{hour}")
+  }
 }

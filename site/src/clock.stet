@@ -7,6 +7,9 @@ pub var time: Time = sun.noon
 // Where the clock is being wound to, if it is.
 var destination: Time? = none
 
+// The hours at which the latest run was to stop.
+var run_stops: List<Time> = []
+
 pub live is_moving = run.running or wind_to.running
 
 // Runs on until it comes round to one of `stops`.
@@ -14,6 +17,7 @@ pub action run(stops: List<Time>) {
   restart if running
 
   finish_winding()
+  @run_stops = stops
   var last_frame = await Window.next_frame()
   loop {
     now = await Window.next_frame()
@@ -45,6 +49,7 @@ fn finish_winding() {
 }
 
 pub fn halt() {
+  if run.running { @time = sun.as_read(@time, @run_stops) }
   run.stop()
   finish_winding()
 }

@@ -273,7 +273,7 @@ pub fn hint() {
 
 pub fn set_clock(time: Time) {
   finish_move()
-  clock.set(time)
+  clock.set(sun.as_read(time, @hours))
 }
 
 pub fn wind_clock(time: Time) {

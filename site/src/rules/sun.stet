@@ -27,6 +27,18 @@ pub fn ray(time: Time) -> Vector {
 
 pub fn clock_text(time: Time) -> Text { "{time / 3600}:{(time / 60 % 60).zero_pad(2)}" }
 
+// The clock shows no seconds, so a time that reads the same as one of `hours` is taken for it.
+pub fn as_read(time: Time, hours: [Time]) -> Time {
+  claim clock_text(result) == clock_text(time)
+  claim if any hour in hours { clock_text(hour) == clock_text(time) } {
+    hours.has(result)
+  } else {
+    result == time
+  }
+
+  hours.first_where(hour => clock_text(hour) == clock_text(time)) else time
+}
+
 // How far `time` is from the nearest of `stops`, in seconds.
 fn distance_to(stops: [Time], time: Time) -> Int {
   stops.map(stop => (stop - time).abs()).min() else 0

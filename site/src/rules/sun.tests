@@ -41,3 +41,10 @@ test "a running clock lingers near a stop, hurries far from one, and lands on it
   expect advance(at(14, 0), 0.1, [noon]) == at(14, 0) + 750
   expect advance(noon - 10, 0.1, [noon]) == noon and advance(evening, 0.1, [noon]) == morning
 }
+
+test as_read {
+  at(13, 30), [at(11, 0), 48630] => 48630
+  48659, [at(13, 30)]            => at(13, 30)
+  48599, [at(13, 30)]            => 48599
+  at(13, 31), [48659]            => at(13, 31)
+}

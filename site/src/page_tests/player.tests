@@ -1,5 +1,5 @@
 // Helpers for the page tests, which play with the pointer as a person does.
-import json
+import json { Json }
 import test_tabs { BrowserTab, css, open_blank_tab, wait }
 import ../camera { Camera }
 import ../grip
@@ -50,6 +50,16 @@ pub fn open_saved(title: Str, game: Game) -> BrowserTab {
   tab.visit("/")
   wait(50ms)
   tab
+}
+
+data Record { settings: List<Setting> }
+Record is Json
+data Progress { records: Map<Text, Record> }
+Progress is Json
+
+pub fn saved_settings(tab: BrowserTab, key: Str) -> List<Setting> {
+  progress = json.decode<Progress>(tab.stored(:local, "sunlight") else "")
+  progress.records.get(key)?.settings else panic("it isn't saved")
 }
 
 pub fn camera_of(tab: BrowserTab) -> Camera {

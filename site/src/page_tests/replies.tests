@@ -1,14 +1,12 @@
 // A picture that was sent and won can be changed in the studio.
-import json { Json }
 import test_tabs { BrowserTab, css, wait }
 import ./player {
-  camera_of, dials, drag, fresh, fresh_endless, matches, open_level, open_page, ring_at, time_shown,
-  win,
+  camera_of, dials, drag, fresh, fresh_endless, matches, open_level, open_page, ring_at,
+  saved_settings, time_shown, win,
 }
 import ../rules/brightness
 import ../rules/game { Game }
 import ../rules/gift { Gift }
-import ../rules/mirror { Setting }
 import ../rules/space { point }
 
 with test_tabs
@@ -49,16 +47,10 @@ fn open_won(code: Str) -> BrowserTab {
 
 // The studio as the page has saved it.
 fn saved_studio(tab: BrowserTab) -> Game {
-  progress = json.decode<Progress>(tab.stored(:local, "sunlight") else "")
   var sill = Game(gift.studio())
-  sill.restore(progress.records.get("Studio")?.settings else panic("the studio isn't saved"))
+  sill.restore(saved_settings(tab, "Studio"))
   sill
 }
-
-data Record { settings: List<Setting> }
-Record is Json
-data Progress { records: Map<Text, Record> }
-Progress is Json
 
 test "a sent picture that's been won opens in the studio, with the other shards beside the frame" {
   tab = open_won(one_shard)

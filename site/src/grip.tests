@@ -1,4 +1,6 @@
+import ./paint/windowsill
 import ./rules/cutting
+import ./rules/gift
 import ./rules/levels
 
 const lens = Camera(1000.0, 800.0)
@@ -78,4 +80,42 @@ test "the knob comes before a number only as far as it's drawn, and is still rea
   grip = sight_of(candle).grip_at(knob + point(x, 0.0), 0, tags, 24.0) else panic("no grip")
   expect grip.shard == if is_knob { 0 } else { 2 }
   expect (grip.hold is :spinning(_)) == is_knob
+}
+
+// A disc that's drawn over the room, and what a press on it should do.
+data Disc { middle: Point, radius: F64, shard: Int, spins: Bool = false }
+
+// The ringed shard is aimed so that its knob falls among the sill's numbers, and a patch's number
+// is put there too. On the narrowest canvases, the sill's own numbers overlap.
+test "a press on a number or the knob takes the one that's drawn on top" (
+  w: u8,
+  h: u8,
+  x: i8,
+  y: i8,
+) {
+  view = Camera(100.0 + F64(w) * 5.0, 170.0 + F64(h) * 3.0)
+  var game = Game(gift.studio())
+  on_sill = game.mirrors().map(glass => middle_of_number(windowsill.tag_of(view, glass)))
+  ringed = Int(w) % on_sill.size
+  near = on_sill[Int(h) % on_sill.size] + point(F64(x), F64(y)) / 6.0
+  game.aim(ringed, view.to_wall(near), sun.noon)
+  ring = ring_of(game.mirrors()[ringed], sun.noon) else panic("no ring")
+  game.aim(ringed, view.to_wall(near) + ring.center - ring.knob, sun.noon)
+  knob = (ring_of(game.mirrors()[ringed], sun.noon) else panic("no ring")).knob
+  on_wall = middle_of_number(near + point(F64(y), F64(x)) / 8.0)
+
+  var drawn = List.filled_by(on_sill.size, i => Disc { middle: on_sill[i], radius: 9.0, shard: i })
+  drawn.push(Disc { middle: on_wall, radius: 9.0, shard: 3 })
+  drawn.push(Disc { middle: view.from_wall(knob), radius: 13.5, shard: ringed, spins: true })
+  sight = Sight { game, time: sun.noon, camera: view }
+  tags = [Tag { shard: 3, spot: view.to_wall(on_wall) }]
+  for disc in drawn {
+    for i in 0..12 {
+      pixel = disc.middle + heading(F64(i) * 30.0) * (disc.radius * [0.3, 0.99][i % 2])
+      top = drawn.last_where(it => (it.middle - pixel).length() <= it.radius) else panic("no disc")
+      grip =
+        sight.grip_at(pixel, ringed, tags, [16.0, 24.0][i / 6]) else panic("nothing was gripped")
+      expect grip.shard == top.shard and (grip.hold is :spinning(_)) == top.spins
+    }
+  }
 }

@@ -1,7 +1,8 @@
 // The numbers under the shards' stands can be pressed.
 import test_tabs { BrowserTab, css }
 import ./player {
-  camera_of, dials, drag, fresh_endless, open_level, open_page, point_to, ring_at, saved_settings,
+  camera_of, dials, drag, fresh, fresh_endless, has_patch, open_level, open_page, open_saved,
+  open_touch_screen, point_to, ring_at, room, saved_settings, touch,
 }
 import ../paint/windowsill
 import ../rules/game { Game, opening_time }
@@ -48,4 +49,32 @@ test "in the Studio, a click on each number on the sill selects that shard" {
     click_at(tab, number_under(tab, game, shard))
     expect selected(tab) == "{shard + 1}"
   }
+}
+
+test "a finger on a number drags its patch too, or fetches one that's off the wall" {
+  (tab, game) = (open_touch_screen(390, 800), fresh("Kite"))
+  tab.type("Tilt", "7000")
+  lens = camera_of(tab)
+  touch(tab, [number_under(tab, game, 0) + point(0.0, 8.0), lens.from_wall(point(15.0, 10.0))])
+  expect has_patch(tab, point(15.0, 9.0))
+}
+
+test "a knob that lies over a number on the sill is taken first, but only while it's drawn" {
+  var game = fresh("Sailboat")
+  time = opening_time(game.puzzle)
+  blank = open_page()
+  spot = camera_of(blank).to_wall(number_under(blank, game, 1))
+  game.aim(0, spot, time)
+  for _ in 0..5 {
+    ring = ring_at(game, 0, game.settings[0], time)
+    game.aim(0, spot + ring.center - ring.knob, time)
+  }
+
+  tab = open_saved("Sailboat", game)
+  is_running = each(false, true)
+  if is_running { tab.click("Let the clock run") }
+  pixel = number_under(tab, game, 1) + point(0.0, 8.0)
+  expect (tab.color_at(room(), pixel.x, pixel.y).r > 200) == not is_running
+  click_at(tab, pixel)
+  expect selected(tab) == if is_running { "2" } else { "1" }
 }

@@ -4,6 +4,7 @@ import ./rules/game { Game }
 import ./rules/light { Mirror }
 import ./rules/mirror { Face, Setting }
 import ./rules/polygon { Polygon }
+import ./rules/sill
 import ./rules/space { Point, degrees_of, heading, point, vector }
 import ./rules/sun { Time }
 
@@ -39,6 +40,17 @@ pub fn glass_of(camera: Camera, glass: Mirror) -> Polygon {
   Polygon(glass.corners().map(corner => camera.from_sill(corner)))
 }
 
+pub fn foot_of(camera: Camera, glass: Mirror) -> Point {
+  camera.from_sill(vector(glass.face.pivot.x, sill.top, glass.face.pivot.z))
+}
+
+// Where a shard's number goes, just in front of its stand. On a small sill it's nearer, so that it
+// isn't cut off.
+pub fn sill_number_of(camera: Camera, glass: Mirror) -> Point {
+  foot = foot_of(camera, glass)
+  point(foot.x, min(foot.y + camera.sill_scale * 3.6, (camera.height - number_radius).floor()))
+}
+
 // Each offset is from the pointer to what it holds, so that nothing jumps when it's picked up.
 pub type Hold = aiming(offset: Point) | spinning(offset: F64)
 pub data Grip { shard: Int, hold: Hold }
@@ -46,12 +58,14 @@ pub data Grip { shard: Int, hold: Hold }
 // The game as the player sees it just now.
 pub data Sight { game: Game, time: Time, camera: Camera }
 
-// `ringed` is the shard that has a ring, and `tags` are the numbers that show, with the top one
+// `ringed` is the shard whose ring shows, and `tags` are the patches' numbers, with the top one
 // last. `reach` is how many pixels a press may miss a handle by.
 pub fn Sight.grip_at(self, pixel: Point, ringed: Int?, tags: [Tag], reach: F64) -> Grip? {
   ring = if ringed is some(shard) { ring_of(@game.mirrors()[shard], @time) } else { none }
   is_on_knob = ring is some(it) and @is_within(pixel, it.knob, knob_radius)
-  if not is_on_knob and @number_at(pixel, tags) is some(shard) { return @aim_grip(shard, pixel) }
+  if is_on_knob { return @spin_grip(try ringed, pixel) }
+  if @number_at(pixel, tags) is some(shard) { return @aim_grip(shard, pixel) }
+  if @sill_number_at(pixel) is some(shard) { return @sill_grip(shard, pixel) }
   if ring is some(it) and @is_within(pixel, it.knob, reach) { return @spin_grip(try ringed, pixel) }
   if @patch_at(pixel) is some(shard) { return @aim_grip(shard, pixel) }
   if @shard_at(pixel, reach) is some(shard) { return @sill_grip(shard, pixel) }
@@ -63,10 +77,16 @@ fn Sight.is_within(self, pixel: Point, spot: Point, reach: F64) -> Bool {
   (@camera.from_wall(spot) - pixel).length() <= reach
 }
 
+fn is_on_number(pixel: Point, near: Point) -> Bool {
+  (middle_of_number(near) - pixel).length() <= number_radius
+}
+
 fn Sight.number_at(self, pixel: Point, tags: [Tag]) -> Int? {
-  tags.last_where(tag => {
-    (middle_of_number(@camera.from_wall(tag.spot)) - pixel).length() <= number_radius
-  })?.shard
+  tags.last_where(tag => is_on_number(pixel, @camera.from_wall(tag.spot)))?.shard
+}
+
+fn Sight.sill_number_at(self, pixel: Point) -> Int? {
+  @game.mirrors().find_last_where(glass => is_on_number(pixel, sill_number_of(@camera, glass)))
 }
 
 // Where patches overlap it's the smallest, which couldn't be picked up otherwise.

@@ -1,4 +1,3 @@
-import ./paint/windowsill
 import ./rules/cutting
 import ./rules/gift
 import ./rules/levels
@@ -95,20 +94,26 @@ test "a press on a number or the knob takes the one that's drawn on top" (
 ) {
   view = Camera(100.0 + F64(w) * 5.0, 170.0 + F64(h) * 3.0)
   var game = Game(gift.studio())
-  on_sill = game.mirrors().map(glass => middle_of_number(windowsill.tag_of(view, glass)))
+  on_sill = game.mirrors().map(glass => middle_of_number(sill_number_of(view, glass)))
   ringed = Int(w) % on_sill.size
   near = on_sill[Int(h) % on_sill.size] + point(F64(x), F64(y)) / 6.0
   game.aim(ringed, view.to_wall(near), sun.noon)
-  ring = ring_of(game.mirrors()[ringed], sun.noon) else panic("no ring")
-  game.aim(ringed, view.to_wall(near) + ring.center - ring.knob, sun.noon)
-  knob = (ring_of(game.mirrors()[ringed], sun.noon) else panic("no ring")).knob
-  on_wall = middle_of_number(near + point(F64(y), F64(x)) / 8.0)
+  if ring_of(game.mirrors()[ringed], sun.noon) is some(ring) {
+    game.aim(ringed, view.to_wall(near) + ring.center - ring.knob, sun.noon)
+  }
 
+  (tagged, on_wall) =
+    ((ringed + 3) % on_sill.size, middle_of_number(near + point(F64(y), F64(x)) / 8.0))
   var drawn = List.filled_by(on_sill.size, i => Disc { middle: on_sill[i], radius: 9.0, shard: i })
-  drawn.push(Disc { middle: on_wall, radius: 9.0, shard: 3 })
-  drawn.push(Disc { middle: view.from_wall(knob), radius: 13.5, shard: ringed, spins: true })
+  drawn.push(Disc { middle: on_wall, radius: 9.0, shard: tagged })
+
+  // A shard that's aimed too low throws nothing, and has no knob.
+  if ring_of(game.mirrors()[ringed], sun.noon) is some(ring) {
+    drawn.push(Disc { middle: view.from_wall(ring.knob), radius: 13.5, shard: ringed, spins: true })
+  }
+
   sight = Sight { game, time: sun.noon, camera: view }
-  tags = [Tag { shard: 3, spot: view.to_wall(on_wall) }]
+  tags = [Tag { shard: tagged, spot: view.to_wall(on_wall) }]
   for disc in drawn {
     for i in 0..12 {
       pixel = disc.middle + heading(F64(i) * 30.0) * (disc.radius * [0.3, 0.99][i % 2])

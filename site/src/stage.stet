@@ -84,15 +84,15 @@ live closeness = match play.nearest {
 
 pub fn sight() -> Sight { Sight { game: play.game, time: clock.time, camera: @lens } }
 
-fn grip_under(event: PointerEvent, shown: [Tag]) -> grip.Grip? {
-  ringed: Int? = if play.has_ring { play.selected } else { none }
-  sight().grip_at(point(event.x, event.y), ringed, shown, if event.touch { 24.0 } else { 16.0 })
+fn grip_under(event: PointerEvent, shown: Scene) -> grip.Grip? {
+  ringed: Int? = if shown.has_ring { shown.selected } else { none }
+  sight().grip_at(point(event.x, event.y), ringed, shown.tags, if event.touch { 24.0 } else { 16.0 })
 }
 
 // A second finger is ignored while the first holds something.
 fn pick_up(event: PointerEvent) {
   if event.button != 0 or play.held is not none { return }
-  shown = tags()
+  shown = @room
   seen = grip_under(event, shown) else return
 
   // A clock that's being wound jumps to its hour, so the grip is measured again there. If that
@@ -107,7 +107,7 @@ fn pick_up(event: PointerEvent) {
 fn is_holding(event: PointerEvent) -> Bool { play.held is not none and @press?.pointer == event.id }
 
 fn drag(event: PointerEvent) {
-  if play.held is none { @is_over_handle = grip_under(event, tags()) is not none }
+  if play.held is none { @is_over_handle = grip_under(event, @room) is not none }
   if is_holding(event) and edit @press is some(press) and play.held is some(held) {
     pixel = point(event.x, event.y)
     if (pixel - press.start).length() >= least_drag { press.has_moved = true }

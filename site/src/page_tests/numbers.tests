@@ -3,7 +3,7 @@ import test_tabs { BrowserTab, css, open_blank_tab, wait }
 import ./player {
   camera_of, dials, drag, fresh, open_level, open_saved, place, point_to, ring_at, room,
 }
-import ../paint/windowsill
+import ../grip { sill_number_of }
 import ../rules/brightness
 import ../rules/game { Game, opening_time }
 import ../rules/gift
@@ -48,7 +48,7 @@ test "each patch starts with its own shard's number, as that's written on the si
   (tab, time) = (open_level(title), opening_time(game.puzzle))
   shards = List.filled_by(game.settings.size, i => i)
   expect numbered(tab, game, time) == shards.map(i => i + 1)
-  on_sill = game.mirrors().map(glass => glyph_at(tab, windowsill.tag_of(camera_of(tab), glass)))
+  on_sill = game.mirrors().map(glass => glyph_at(tab, sill_number_of(camera_of(tab), glass)))
   expect Set.of(on_sill).size == shards.size
   for shard in shards {
     expect glyph_at(tab, middle_of(tab, game, shard, time)) == on_sill[shard]
@@ -182,5 +182,5 @@ test "in a pile, the number on top is that of the patch that a press takes" {
   tab.pointer_up()
   taken = tab.texts(css(".picker [aria-pressed=true]")).join("").to_int() else panic("no shard")
   expect glyph_at(tab, middle_of(tab, game, taken - 1, time))
-    == glyph_at(tab, windowsill.tag_of(camera_of(tab), game.mirrors()[taken - 1]))
+    == glyph_at(tab, sill_number_of(camera_of(tab), game.mirrors()[taken - 1]))
 }

@@ -4,8 +4,7 @@ import ./player {
   ring_at, room, touch,
 }
 import ../camera { Camera }
-import ../grip { knob_radius, number_radius }
-import ../paint/windowsill
+import ../grip { knob_radius, number_radius, sill_number_of }
 import ../rules/mirror { Setting }
 import ../rules/space { Point, point }
 import ../rules/sun
@@ -101,7 +100,7 @@ test "from 320 by 300 up, the whole room is in view, and every control can be sc
       expect_room_to_fit(tab, width, height)
       lens = camera_of(tab)
       for glass in game.mirrors() {
-        expect is_on_canvas(lens, windowsill.tag_of(lens, glass), number_radius)
+        expect is_on_canvas(lens, sill_number_of(lens, glass), number_radius)
       }
 
       if title == "Kite" {

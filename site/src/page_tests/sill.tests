@@ -4,7 +4,7 @@ import ./player {
   camera_of, dials, drag, fresh, fresh_endless, has_patch, open_level, open_page, open_saved,
   open_touch_screen, point_to, ring_at, room, saved_settings, touch,
 }
-import ../paint/windowsill
+import ../grip { sill_number_of }
 import ../rules/game { Game, opening_time }
 import ../rules/gift
 import ../rules/space { Point, point }
@@ -14,7 +14,7 @@ with test_tabs
 fn selected(tab: BrowserTab) -> Text { tab.texts(css(".picker [aria-pressed=true]")).join("") }
 
 fn number_under(tab: BrowserTab, game: Game, shard: Int) -> Point {
-  windowsill.tag_of(camera_of(tab), game.mirrors()[shard])
+  sill_number_of(camera_of(tab), game.mirrors()[shard])
 }
 
 fn click_at(tab: BrowserTab, pixel: Point) {

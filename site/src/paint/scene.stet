@@ -53,7 +53,7 @@ pub fn paint(canvas: HTMLCanvasElement, camera: Camera, scene: Scene) {
 
 fn draw_marks(pen: Pen, camera: Camera, scene: Scene) {
   for i, glass in scene.mirrors {
-    marks.draw_number(pen, windowsill.tag_of(camera, glass), i + 1, scene.are_home[i])
+    marks.draw_number(pen, grip.sill_number_of(camera, glass), i + 1, scene.are_home[i])
   }
 
   if scene.hint is some(place) { marks.draw_hint(pen, camera, place) }

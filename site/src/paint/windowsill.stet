@@ -3,7 +3,7 @@ import browser
 import math
 import ./strokes { Pen, block, discs, fill, line, outline, rgb, stroke }
 import ../camera { Camera }
-import ../grip { glass_of, number_radius }
+import ../grip { foot_of, glass_of }
 import ../rules/light { Mirror, Patch }
 import ../rules/polygon { Polygon }
 import ../rules/sill
@@ -62,17 +62,6 @@ pub fn draw_shadows(pen: Pen, camera: Camera, mirrors: [Mirror], sunlight: Vecto
 
 fn shadow_of(camera: Camera, place: Vector, sunlight: Vector) -> Point {
   camera.from_sill(place + sunlight * ((sill.top - place.y) / sunlight.y))
-}
-
-fn foot_of(camera: Camera, mirror: Mirror) -> Point {
-  camera.from_sill(vector(mirror.face.pivot.x, sill.top, mirror.face.pivot.z))
-}
-
-// Where a shard's number goes, just in front of its stand. On a small sill it's nearer, so that it
-// isn't cut off.
-pub fn tag_of(camera: Camera, mirror: Mirror) -> Point {
-  foot = foot_of(camera, mirror)
-  point(foot.x, min(foot.y + camera.sill_scale * 3.6, (camera.height - number_radius).floor()))
 }
 
 pub fn draw_stand(pen: Pen, camera: Camera, mirror: Mirror) {

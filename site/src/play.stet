@@ -19,6 +19,9 @@ pub var selected = 0
 // Whether the selected shard's place is outlined on the wall.
 pub var shows_hint = false
 
+// A hint never outlasts the need for it, whatever changes the mirrors.
+tested claim if @shows_hint { not @game.is_home(@selected) and not @is_won }
+
 // What the pointer is holding, which is always the selected shard.
 pub var held: Grip? = none
 

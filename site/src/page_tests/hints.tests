@@ -1,11 +1,18 @@
 // A hint lasts until its shard is in place or the puzzle is won.
 import test_tabs { BrowserTab, wait }
-import ./player { color_at, fresh_endless, matches, open_page, win }
+import ./player { color_at, fresh, fresh_endless, matches, open_page, open_saved, win }
 import ../rules/game { Game, opening_time }
 
 with test_tabs
 
-const easy_1 = "/?puzzle=easy-1"
+// This waits for the last shard's glint, which would be drawn over a hint.
+fn win_easy_1() -> (BrowserTab, Game) {
+  (tab, game) = (open_page(address: "/?puzzle=easy-1"), fresh_endless("easy-1"))
+  tab.set_frame_rate(4)
+  win(tab, game)
+  wait(4s)
+  (tab, game)
+}
 
 // The shards whose places are outlined in blue, counting from 1. A neighbor may share an edge.
 fn outlined(tab: BrowserTab, game: Game) -> List<Int> {
@@ -18,8 +25,7 @@ fn outlined(tab: BrowserTab, game: Game) -> List<Int> {
 
 test "Undo that brings back a win ends the hint, and starting over doesn't bring that back" {
   set_time_limit(120s)
-  (tab, game) = (open_page(address: easy_1), fresh_endless("easy-1"))
-  win(tab, game)
+  (tab, game) = win_easy_1()
   tab.click("Start over")
   tab.click("Hint")
   expect outlined(tab, game) == [4]
@@ -31,8 +37,7 @@ test "Undo that brings back a win ends the hint, and starting over doesn't bring
 
 test "Undo that puts one shard back in its place ends its hint" {
   set_time_limit(120s)
-  (tab, game) = (open_page(address: easy_1), fresh_endless("easy-1"))
-  win(tab, game)
+  (tab, game) = win_easy_1()
   tab.click("Shard 2, in place")
   tab.type("Lean", "0")
   wait(500ms)
@@ -41,4 +46,44 @@ test "Undo that puts one shard back in its place ends its hint" {
   expect outlined(tab, game) == [2]
   tab.click("Undo")
   expect matches(tab) == ["100%"] and outlined(tab, game).is_empty()
+}
+
+// The ways in which a shard that was spun away can get its spin back, apart from a drag.
+type Return = undo | other_tab | dial
+
+test "a hint ends with its shard in place or the puzzle won, however that comes, and stays ended" {
+  set_time_limit(120s)
+  (is_won, way) = (each(false, true), Return.all[each(0..Return.all.size)])
+
+  // Either shard 1 alone is in place, or the puzzle is won with shard 1 a hair out.
+  var game = fresh("Sailboat")
+  if is_won { game.restore(copy game.puzzle.solution) }
+  game.set(0, game.puzzle.solution[0].nudged(tilt: if is_won { 1 } else { 0 }))
+  (tab, spin) = (open_saved("Sailboat", game), game.settings[0].spin)
+  saved = tab.stored(:local, "sunlight")
+  tab.type("Spin", "{(spin + 90) % 360}")
+  tab.click("Hint")
+  expect outlined(tab, game) == [1]
+  match way {
+    :undo => tab.click("Undo")
+    :other_tab => tab.store(:local, "sunlight", saved)
+    :dial => tab.type("Spin", "{spin}")
+  }
+
+  // This comes before a dial's move has had time to end.
+  wait(50ms)
+  tab.click("Start over")
+  expect outlined(tab, game).is_empty()
+  tab.click("Hint")
+  expect outlined(tab, game) == [1]
+}
+
+test "a hint stays through a move or an Undo that leaves its shard out of place" {
+  (tab, game) = (open_page(), fresh("Kite"))
+  tab.click("Hint")
+  tab.press("e")
+  wait(500ms)
+  expect outlined(tab, game) == [1]
+  tab.click("Undo")
+  expect outlined(tab, game) == [1]
 }

@@ -86,6 +86,7 @@ task follow_other_tabs {
   @game = resume(@place)
   @known = @saved
   @history.clear()
+  end_needless_hint()
   if @place == :studio { clock.set(@hours[0]) }
 }
 
@@ -131,6 +132,7 @@ pub fn adjust(to: Setting) {
   }
 
   @game.set(@selected, to)
+  end_needless_hint()
 }
 
 // Keys, sliders and the wheel have no letting go, so their move ends when they pause.
@@ -157,7 +159,8 @@ pub fn finish_move() {
 
   // A nudge away from a shard's place mustn't be pulled back, or the keys could never free it.
   may_settle = was_dragged or @game.gap_of(@selected, clock.time) < made.gap
-  if may_settle and @game.settle(@selected, clock.time) { @shows_hint = false }
+  if may_settle { _ = @game.settle(@selected, clock.time) }
+  end_needless_hint()
   if @game.settings == made.before { return }
   if @game.is_home(@selected) { cheer.settled(@are_home.count(it => it)) }
   if @is_won and not game.is_won(@puzzle.matches(made.before)) { cheer.won() }
@@ -193,6 +196,7 @@ pub fn take_back() {
   var earlier = version(@game.settings)
   if not @history.undo(edit earlier) { return }
   @game.restore(earlier.settings)
+  end_needless_hint()
   if @place == :studio { clock.set(earlier.hour) }
   save()
 }
@@ -272,6 +276,10 @@ pub fn hint() {
   home = @game.home_of(@selected, clock.time) else return
   @shows_hint = true
   if home.time != clock.time { clock.wind_to(home.time) }
+}
+
+fn end_needless_hint() {
+  if @game.is_home(@selected) or @is_won { @shows_hint = false }
 }
 
 pub fn set_clock(time: Time) {

@@ -86,7 +86,8 @@ pub fn sight() -> Sight { Sight { game: play.game, time: clock.time, camera: @le
 
 fn grip_under(event: PointerEvent, shown: Scene) -> grip.Grip? {
   ringed: Int? = if shown.has_ring { shown.selected } else { none }
-  sight().grip_at(point(event.x, event.y), ringed, shown.tags, if event.touch { 24.0 } else { 16.0 })
+  reach = if event.touch { 24.0 } else { 16.0 }
+  sight().grip_at(point(event.x, event.y), ringed, shown.tags, reach)
 }
 
 // A second finger is ignored while the first holds something.

@@ -1,9 +1,7 @@
 import json
 import test_tabs { BrowserTab, becomes_true, css, wait }
-import ./player {
-  Move, camera_of, dials, drag, fresh, has_patch, is_lit, kite_start, make, matches, open_level,
-  open_page, place, time_shown,
-}
+import ./helpers/player { Move, dials, drag, fresh, kite_start, make, open_level, open_page, place }
+import ./helpers/readouts { camera_of, has_patch, is_lit, matches, notices, readings, time_shown }
 import ../rules/game { Game }
 import ../rules/gift
 import ../rules/space { point }
@@ -55,19 +53,19 @@ test "no use of the clock moves a mirror, even one that's near enough to settle"
   place(tab, fresh("Kite"), 0)
   tab.press("up")
   wait(500ms)
-  (readings, saved) = (tab.texts(css(".reading")), tab.stored(:local, "sunlight"))
-  expect readings.size == 3 and saved is not none and matches(tab) != ["100%"]
+  (before, saved) = (readings(tab), tab.stored(:local, "sunlight"))
+  expect before.size == 3 and saved is not none and matches(tab) != ["100%"]
 
   tab.type("Time of day", "{sun.at(15, 0)}")
-  expect time_shown(tab) == "15:00" and tab.texts(css(".reading")) == readings
+  expect time_shown(tab) == "15:00" and readings(tab) == before
   tab.click("Kite at 11:00")
   wait(1s)
-  expect time_shown(tab) == "11:00" and tab.texts(css(".reading")) == readings
+  expect time_shown(tab) == "11:00" and readings(tab) == before
   tab.press("p")
   wait(3s)
-  expect time_shown(tab) != "11:00" and tab.texts(css(".reading")) == readings
+  expect time_shown(tab) != "11:00" and readings(tab) == before
   expect becomes_true(10s, () => tab.is_visible("Let the clock run"))
-  expect tab.texts(css(".reading")) == readings and tab.stored(:local, "sunlight") == saved
+  expect readings(tab) == before and tab.stored(:local, "sunlight") == saved
 }
 
 test "an arrow key that's pressed while a hint winds the clock moves the patch only a little" {
@@ -99,8 +97,6 @@ test "a move that's made while the clock is being wound is the one that it would
 }
 
 const with_seconds = "/?picture=48630_x_-810.40.40_x_-1190.-1530.200_x_-800.-2890.310_x"
-
-fn notices(tab: BrowserTab) -> List<Text> { tab.texts(css(".notice span")) }
 
 test "the slider reaches a picture's hour that has seconds, and its keys step on from there" {
   tab = open_page(address: with_seconds)

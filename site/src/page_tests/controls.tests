@@ -1,14 +1,10 @@
 import test_tabs { BrowserTab, css, wait }
-import ./player {
-  camera_of, fresh, has_patch, kite_start, matches, open_level, open_page, place, point_to, room,
-  time_shown,
-}
+import ./helpers/player { fresh, kite_start, open_level, open_page, place, point_to }
+import ./helpers/readouts { camera_of, has_patch, matches, readings, room, time_shown }
 import ../rules/mirror { Setting }
 import ../rules/space { point }
 
 with test_tabs
-
-fn readings(tab: BrowserTab) -> List<Text> { tab.texts(css(".reading")) }
 
 fn set_dials(tab: BrowserTab, setting: Setting) {
   tab.type("Tilt", "{setting.tilt / 10 * 10}")

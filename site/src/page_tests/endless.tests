@@ -1,6 +1,7 @@
 import json
 import test_tabs { BrowserTab, css, open_blank_tab, wait }
-import ./player { dials, fresh_endless, make, matches, open_level, open_page, time_shown, win }
+import ./helpers/player { dials, fresh_endless, make, open_level, open_page, win }
+import ./helpers/readouts { matches, time_shown, title }
 import ../rules/endless/id { Grade }
 import ../rules/game { Game }
 import ../rules/sun
@@ -11,10 +12,8 @@ const won = "The desk has its light."
 const damaged = "That link is damaged, so its picture couldn't be opened."
 const one_shard = "43200_-680.1880.98_x_x_x_x_x_x"
 
-fn title(tab: BrowserTab) -> Text { tab.texts(css("aside h2")).join("") }
-
 // What the dials say of a game's mirrors.
-fn readings(game: Game) -> List<Text> {
+fn dials_of(game: Game) -> List<Text> {
   game.settings.map(
     it => "{(F64(it.tilt) / 100.0).to_fixed(1)}° {(F64(it.lean) / 100.0).to_fixed(1)}° {it.spin}°"
   )
@@ -28,7 +27,7 @@ test "an address opens its puzzle, which can be won with the pointer and leads t
     ("hard-1", "Hard 1", "hard-2", "Hard 2"),
   )
   (tab, game) = (open_page(address: "/?puzzle={code}"), fresh_endless(code))
-  expect title(tab) == name and dials(tab) == readings(game) and not tab.is_visible(won)
+  expect title(tab) == name and dials(tab) == dials_of(game) and not tab.is_visible(won)
   expect time_shown(tab) == sun.clock_text(game.puzzle.pictures[0].time)
   win(tab, game)
   expect tab.is_visible(won) and matches(tab).all(percent => percent == "100%")
@@ -63,7 +62,7 @@ test "a link sends the puzzle and none of its progress, and copying it isn't a m
   expect tab.is_visible("The link is copied.") and tab.is_disabled("Undo")
   make(tab, game.puzzle, 2, :drag)
   tab.click("Copy a link")
-  expect (tab.copied() else "").ends_with("/?puzzle=medium-500") and dials(tab) != readings(game)
+  expect (tab.copied() else "").ends_with("/?puzzle=medium-500") and dials(tab) != dials_of(game)
 
   friend = open_blank_tab(browser: "friend")
   friend.resize(390, 800)
@@ -71,7 +70,7 @@ test "a link sends the puzzle and none of its progress, and copying it isn't a m
   friend.visit("/?puzzle=medium-500")
   picture = game.puzzle.pictures[0]
   expect friend.is_visible("{picture.name} at {sun.clock_text(picture.time)}")
-  expect dials(friend) == readings(game)
+  expect dials(friend) == dials_of(game)
   win(friend, game)
   expect matches(friend) == ["100%"]
 }
@@ -100,13 +99,13 @@ test "Undo, Start over and other tabs work as in a level, and each puzzle has it
   neighbor = open_page(address: "/?puzzle=hard-13")
   make(tab, game.puzzle, 3, :drag)
   moved = dials(tab)
-  expect moved != readings(game) and dials(twin) == moved
+  expect moved != dials_of(game) and dials(twin) == moved
   tab.click("Start over")
-  expect dials(tab) == readings(game) and dials(twin) == readings(game)
+  expect dials(tab) == dials_of(game) and dials(twin) == dials_of(game)
   tab.click("Undo")
   expect dials(tab) == moved and dials(twin) == moved
   neighbor.reload()
-  expect dials(neighbor) == readings(fresh_endless("hard-13"))
+  expect dials(neighbor) == dials_of(fresh_endless("hard-13"))
 }
 
 fn choose(tab: BrowserTab, grade: Str) {
@@ -177,7 +176,7 @@ test "a puzzle that's opened by its number keeps a move over a reload, and Back 
   make(tab, game.puzzle, 4, :drag)
   moved = dials(tab)
   tab.reload()
-  expect title(tab) == "Medium 500" and dials(tab) == moved and moved != readings(game)
+  expect title(tab) == "Medium 500" and dials(tab) == moved and moved != dials_of(game)
 
   // Choosing the puzzle that's open adds nothing for Back to step through.
   open_number(tab, "Medium", "500")

@@ -1,6 +1,7 @@
 // These read the small views on the pictures' buttons.
 import test_tabs { css, wait }
-import ./player { fresh, glimpse, glimpse_color, open_level, open_saved }
+import ./helpers/player { fresh, open_level, open_saved }
+import ./helpers/readouts { glimpse, glimpse_color }
 import ../rules/game { Game }
 import ../rules/mirror { Setting }
 import ../rules/space { Point, point }

@@ -1,14 +1,11 @@
 import test_tabs { BrowserTab, css, wait }
-import ./player {
-  camera_of, color_at, drag, fresh, matches, open_level, open_page, place, ring_at, time_shown,
-}
+import ./helpers/player { drag, fresh, open_level, open_page, place, ring_at }
+import ./helpers/readouts { camera_of, color_at, matches, notices, time_shown }
 import ../rules/game { Game }
 import ../rules/space { point }
 import ../rules/sun
 
 with test_tabs
-
-fn notices(tab: BrowserTab) -> List<Text> { tab.texts(css(".notice span")) }
 
 // Places the shards of the 11:00 picture, and returns their numbers.
 fn place_mornings(tab: BrowserTab, game: Game) -> List<Int> {

@@ -1,6 +1,7 @@
 // A hint lasts until its shard is in place or the puzzle is won.
 import test_tabs { BrowserTab, wait }
-import ./player { color_at, fresh, fresh_endless, matches, open_page, open_saved, win }
+import ./helpers/player { fresh, fresh_endless, open_page, open_saved, win }
+import ./helpers/readouts { color_at, matches }
 import ../rules/game { Game, opening_time }
 
 with test_tabs

@@ -1,7 +1,8 @@
 // Nothing that a player has made is lost.
 import random
 import test_tabs { BrowserTab, css, open_blank_tab, wait }
-import ./player { Move, dials, fresh, make, open_level, open_page, place, time_shown }
+import ./helpers/player { Move, dials, fresh, make, open_level, open_page, place }
+import ./helpers/readouts { readings, time_shown }
 import ../rules/gift { Gift }
 import ../rules/place as sites { Place }
 import ../rules/sun
@@ -141,18 +142,18 @@ test "six seconds of steady keys aren't lost to a reload just after the last" {
     wait(200ms)
   }
 
-  reached = tab.texts(css(".reading"))
+  reached = readings(tab)
   tab.reload()
-  expect tab.texts(css(".reading")) == reached
+  expect readings(tab) == reached
 }
 
 test "a move of any kind is kept, however soon the page is left" {
   set_time_limit(120s)
   (move, closes) = (Move.all[each(0..Move.all.size)], each(false, true))
   tab = open_place(:studio)
-  before = tab.texts(css(".reading"))
+  before = readings(tab)
   make(tab, gift.studio(), 0, move)
-  after = tab.texts(css(".reading"))
+  after = readings(tab)
   if closes { tab.close() } else { tab.reload() }
-  expect after != before and open_page().texts(css(".reading")) == after
+  expect after != before and readings(open_page()) == after
 }

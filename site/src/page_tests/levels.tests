@@ -1,13 +1,12 @@
 import test_tabs { BrowserTab, css, open_blank_tab, wait }
-import ./player { camera_of, drag, fresh, matches, open_level, open_page, place, time_shown }
+import ./helpers/player { drag, fresh, open_level, open_page, place }
+import ./helpers/readouts { camera_of, matches, time_shown, title }
 import ../rules/levels
 import ../rules/space { point }
 
 with test_tabs
 
 const won = "The desk has its light."
-
-fn title(tab: BrowserTab) -> List<Text> { tab.texts(css("aside h2")) }
 
 test "every level can be won with the pointer" {
   set_time_limit(5m)
@@ -29,9 +28,9 @@ test "a win leads to the next level, and is remembered after a reload" {
   tab = open_page()
   place(tab, fresh("Kite"), 0)
   tab.click("Next level")
-  expect title(tab) == ["Sailboat"] and tab.is_visible("Level 2 of 11") and not tab.is_visible(won)
+  expect title(tab) == "Sailboat" and tab.is_visible("Level 2 of 11") and not tab.is_visible(won)
   tab.reload()
-  expect title(tab) == ["Sailboat"] and time_shown(tab) == "10:30"
+  expect title(tab) == "Sailboat" and time_shown(tab) == "10:30"
   tab.click("Levels")
   expect tab.is_visible("1 of 11 lit")
   tab.click("Kite, lit")

@@ -1,8 +1,7 @@
 // These read the patches' numbers back from the canvas.
 import test_tabs { BrowserTab, css, open_blank_tab, wait }
-import ./player {
-  camera_of, dials, drag, fresh, open_level, open_saved, place, point_to, ring_at, room,
-}
+import ./helpers/player { click_at, dials, drag, fresh, open_level, open_saved, place, ring_at }
+import ./helpers/readouts { camera_of, pixel_color, room, selected }
 import ../grip { sill_number_of }
 import ../rules/brightness
 import ../rules/game { Game, opening_time }
@@ -15,11 +14,6 @@ with test_tabs
 
 const ink = (42, 28, 20)
 
-fn color_of(tab: BrowserTab, pixel: Point) -> (Int, Int, Int) {
-  color = tab.color_at(room(), pixel.x, pixel.y)
-  (color.r, color.g, color.b)
-}
-
 fn middle_of(tab: BrowserTab, game: Game, shard: Int, time: Time) -> Point {
   patch = game.patches(time)[shard] else panic("the shard throws nothing")
   camera_of(tab).from_wall(patch.whole.center())
@@ -27,7 +21,7 @@ fn middle_of(tab: BrowserTab, game: Game, shard: Int, time: Time) -> Point {
 
 // A number is on a dark disc, which shows on both sides of it.
 fn has_disc(tab: BrowserTab, pixel: Point) -> Bool {
-  [-6.0, 6.0].all(x => color_of(tab, pixel + point(x, 0.0)) == ink)
+  [-6.0, 6.0].all(x => pixel_color(tab, pixel + point(x, 0.0)) == ink)
 }
 
 // The shards whose patches have a number at their middles, counting from 1.
@@ -39,7 +33,7 @@ fn numbered(tab: BrowserTab, game: Game, time: Time) -> List<Int> {
 
 fn glyph_at(tab: BrowserTab, pixel: Point) -> List<Int> {
   middle = point(pixel.x.round(), pixel.y.round())
-  List.filled_by(35, i => color_of(tab, middle + point(F64(i % 5 - 2), F64(i / 5 - 3))).0)
+  List.filled_by(35, i => pixel_color(tab, middle + point(F64(i % 5 - 2), F64(i / 5 - 3))).0)
 }
 
 test "each patch starts with its own shard's number, as that's written on the sill" {
@@ -99,10 +93,8 @@ test "while the clock runs, a press where a number was takes the smallest patch 
   (tab, game) = (open_level("Hat trick"), fresh("Hat trick"))
   start = middle_of(tab, game, 7, sun.at(10, 30))
   tab.click("Let the clock run")
-  point_to(tab, start)
-  tab.pointer_down()
-  tab.pointer_up()
-  expect tab.texts(css(".picker [aria-pressed=true]")) == ["7"]
+  click_at(tab, start)
+  expect selected(tab) == "7"
 }
 
 test "a number goes when its patch is in place" {
@@ -167,7 +159,7 @@ test "a number lies under the knob" {
   tab = open_saved("Sailboat", game)
   middle = middle_of(tab, game, 1, time)
   expect (middle - camera_of(tab).from_wall(knob)).length() < 2.0
-  expect color_of(tab, middle + point(0.0, 8.0)) == (255, 243, 196)
+  expect pixel_color(tab, middle + point(0.0, 8.0)) == (255, 243, 196)
   tab.click("Shard 3")
   expect has_disc(tab, middle)
 }
@@ -177,10 +169,8 @@ test "in a pile, the number on top is that of the patch that a press takes" {
   time = sun.at(10, 30)
   for shard in 0..3 { game.aim(shard, point(0.0, 10.0), time) }
   tab = open_saved("Sailboat", game)
-  point_to(tab, camera_of(tab).from_wall(point(0.0, 10.0)))
-  tab.pointer_down()
-  tab.pointer_up()
-  taken = tab.texts(css(".picker [aria-pressed=true]")).join("").to_int() else panic("no shard")
+  click_at(tab, camera_of(tab).from_wall(point(0.0, 10.0)))
+  taken = selected(tab).to_int() else panic("no shard")
   expect glyph_at(tab, middle_of(tab, game, taken - 1, time))
     == glyph_at(tab, sill_number_of(camera_of(tab), game.mirrors()[taken - 1]))
 }

@@ -1,6 +1,7 @@
 // These read the canvas and the match back, and compare them with answers found in another way.
 import test_tabs { wait }
-import ./player { color_at, fresh, is_lit, matches, open_saved, ring_at }
+import ./helpers/player { fresh, open_saved, ring_at }
+import ./helpers/readouts { color_at, is_lit, matches }
 import ../rules/game { Game }
 import ../rules/space { Point, heading, point }
 import ../rules/sun { Time }

@@ -1,5 +1,6 @@
 import test_tabs { open_blank_tab, wait }
-import ./player { camera_of, drag, fresh, has_patch, kite_start, matches, open_page, place, room }
+import ./helpers/player { drag, fresh, kite_start, open_page, place }
+import ./helpers/readouts { camera_of, has_patch, matches, room }
 import ../rules/space { point }
 
 with test_tabs

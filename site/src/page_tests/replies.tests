@@ -1,9 +1,10 @@
 // A picture that was sent and won can be changed in the studio.
 import test_tabs { BrowserTab, css, wait }
-import ./player {
-  camera_of, dials, drag, fresh, fresh_endless, matches, open_level, open_page, ring_at,
-  saved_settings, time_shown, win,
+import ./helpers/player {
+  code_in, copy_link, dials, drag, fresh, fresh_endless, open_level, open_page, place, ring_at,
+  saved_settings, win,
 }
+import ./helpers/readouts { camera_of, has_patch, matches, readings, selected, time_shown, title }
 import ../rules/brightness
 import ../rules/game { Game }
 import ../rules/gift { Gift }
@@ -20,22 +21,12 @@ const seven_shards = "39600_-900.2670.0_-890.2490.50_-1140.1630.100_-1100.1030.1
 
 fn read_gift(code: Str) -> Gift { Gift.read(code) else panic("the code is damaged") }
 
-fn title(tab: BrowserTab) -> Text { tab.texts(css("aside h2")).join("") }
-
-fn selected(tab: BrowserTab) -> Text { tab.texts(css(".picker [aria-pressed=true]")).join("") }
-
-fn copy_link(tab: BrowserTab) -> Text {
-  tab.set_clipboard("")
-  tab.click("Copy a link")
-  (tab.copied() else "").cut('=').1 else panic("the link has no code")
-}
-
 fn win_sent(tab: BrowserTab, code: Str) {
   tab.visit("/?picture={code}")
   wait(50ms)
   expect title(tab) == "A gift of light" and not tab.is_visible(change)
   game = Game(read_gift(code).puzzle(gift.studio().shards))
-  for shard in 0..game.settings.size { player.place(tab, game, shard) }
+  for shard in 0..game.settings.size { place(tab, game, shard) }
   expect matches(tab) == ["100%"]
 }
 
@@ -57,10 +48,10 @@ test "a sent picture that's been won opens in the studio, with the other shards 
   tab.click(change)
   expect title(tab) == "Studio" and tab.address() == "/" and time_shown(tab) == "12:00"
   expect tab.count(css(".picker button")) == 7 and selected(tab) == "1"
-  expect tab.texts(css(".reading")) == ["-6.8°", "18.8°", "98°"]
+  expect readings(tab) == ["-6.8°", "18.8°", "98°"]
   for patch in saved_studio(tab).patches(43200)[1..] {
     middle = patch?.whole.center() else panic("a shard throws nothing")
-    expect not brightness.frame().contains(middle) and player.has_patch(tab, middle)
+    expect not brightness.frame().contains(middle) and has_patch(tab, middle)
   }
 }
 
@@ -73,8 +64,8 @@ test "the shards get their studio numbers, and the link's hour is saved, though 
   tab.click(change)
   wait(500ms)
   expect time_shown(tab) == "13:30" and tab.is_visible("Let the clock run") and selected(tab) == "2"
-  readings = dials(tab)
-  expect [readings[1], readings[3], readings[5]]
+  rows = dials(tab)
+  expect [rows[1], rows[3], rows[5]]
     == ["-8.1° 0.4° 40°", "-11.9° -15.3° 200°", "-8.0° -28.9° 310°"]
   tab.reload()
   expect copy_link(tab) == three_shards
@@ -102,7 +93,7 @@ test "a spare that's dragged in is added to the picture, and the rest are as the
   drag(tab, lens.from_wall(start), lens.from_wall(point(0.0, 0.0)))
   tab.click("Try it")
   expect tab.is_visible("Picture at 13:30") and tab.count(css(".picker button")) == 4
-  var answer = read_gift(tab.address().cut('=').1 else "")
+  var answer = read_gift(code_in(tab.address()))
   expect answer.settings[4].take() is not none and answer.code() == three_shards
 }
 
@@ -170,7 +161,7 @@ test "a spare that had to be turned away is dragged up from the sill" {
   (lens, spot) = (camera_of(tab), point(-20.0, 15.0))
   drag(tab, lens.from_sill(gift.studio().shards[1].pivot), lens.from_wall(spot))
   wait(50ms)
-  expect player.has_patch(tab, spot)
+  expect has_patch(tab, spot)
 }
 
 test "a shard that an edited link aims outside the frame isn't the one that's selected" {

@@ -1,8 +1,6 @@
 import test_tabs { BrowserTab, css, wait }
-import ./player {
-  camera_of, color_at, fresh, is_lit, matches, open_level, open_page, open_touch_screen, place,
-  ring_at, room, touch,
-}
+import ./helpers/player { fresh, open_level, open_page, open_touch_screen, place, ring_at, touch }
+import ./helpers/readouts { camera_of, color_at, is_lit, matches, room }
 import ../camera { Camera }
 import ../grip { knob_radius, number_radius, sill_number_of }
 import ../rules/mirror { Setting }

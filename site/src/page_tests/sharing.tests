@@ -1,8 +1,7 @@
 import random
 import test_tabs { BrowserTab, css, open_blank_tab, wait }
-import ./player {
-  camera_of, drag, is_lit, matches, open_level, open_page, open_saved, place, ring_at, time_shown,
-}
+import ./helpers/player { copy_link, drag, open_level, open_page, open_saved, place, ring_at }
+import ./helpers/readouts { camera_of, is_lit, matches, time_shown, title }
 import ../rules/brightness
 import ../rules/game { Game }
 import ../rules/gift { Gift }
@@ -13,8 +12,6 @@ import ../rules/sun
 with test_tabs
 
 const one_shard = "43200_x_x_x_-900.0.30_x_x_x"
-
-fn title(tab: BrowserTab) -> Text { tab.texts(css("aside h2")).join("") }
 
 fn share_note(tab: BrowserTab) -> Text { tab.texts(css(".share .note")).join("") }
 
@@ -34,9 +31,8 @@ test "a picture from the studio is a puzzle for a friend, with just the shards t
   // The third patch starts with its tip in the frame.
   expect share_note(tab)
     == "The puzzle will have 2 shards. It leaves out shard 3, which is aimed outside the frame."
-  tab.click("Copy a link")
+  code = copy_link(tab)
   expect tab.is_visible("The link is copied.")
-  code = (tab.copied() else "").cut('=').1 else panic("the link has no code")
 
   friend = open_blank_tab(browser: "friend")
   friend.resize(1280, 800)
@@ -91,8 +87,7 @@ test "each shard that lights the frame is either sent or named, and no other is"
   }
 
   tab = open_saved("Studio", sill)
-  tab.click("Copy a link")
-  present = Gift.read((tab.copied() else "").cut('=').1 else "") else panic("there's no link")
+  present = Gift.read(copy_link(tab)) else panic("there's no link")
   warning = share_note(tab).cut('.').1 else ""
   for shard, patch in sill.patches(sun.noon) {
     lights_frame = brightness.measure(light.thrown([patch])).any(level => level > 0)

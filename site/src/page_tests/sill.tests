@@ -1,9 +1,10 @@
 // The numbers under the shards' stands can be pressed.
 import test_tabs { BrowserTab, css }
-import ./player {
-  camera_of, dials, drag, fresh, fresh_endless, has_patch, open_level, open_page, open_saved,
-  open_touch_screen, point_to, ring_at, room, saved_settings, touch,
+import ./helpers/player {
+  click_at, dials, drag, fresh, fresh_endless, open_level, open_page, open_saved, open_touch_screen,
+  ring_at, saved_settings, touch,
 }
+import ./helpers/readouts { camera_of, has_patch, pixel_color, selected }
 import ../grip { sill_number_of }
 import ../rules/game { Game, opening_time }
 import ../rules/gift
@@ -11,16 +12,8 @@ import ../rules/space { Point, point }
 
 with test_tabs
 
-fn selected(tab: BrowserTab) -> Text { tab.texts(css(".picker [aria-pressed=true]")).join("") }
-
 fn number_under(tab: BrowserTab, game: Game, shard: Int) -> Point {
   sill_number_of(camera_of(tab), game.mirrors()[shard])
-}
-
-fn click_at(tab: BrowserTab, pixel: Point) {
-  point_to(tab, pixel)
-  tab.pointer_down()
-  tab.pointer_up()
 }
 
 test "a click on the 3 under its stand selects shard 3, and turns nothing" {
@@ -74,7 +67,7 @@ test "a knob that lies over a number on the sill is taken first, but only while 
   is_running = each(false, true)
   if is_running { tab.click("Let the clock run") }
   pixel = number_under(tab, game, 1) + point(0.0, 8.0)
-  expect (tab.color_at(room(), pixel.x, pixel.y).r > 200) == not is_running
+  expect (pixel_color(tab, pixel).0 > 200) == not is_running
   click_at(tab, pixel)
   expect selected(tab) == if is_running { "2" } else { "1" }
 }

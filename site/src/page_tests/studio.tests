@@ -1,7 +1,8 @@
 // The picture that's in the studio stays the one that its maker meant.
 import random
 import test_tabs { BrowserTab, css, wait }
-import ./player { Move, dials, make, open_level, open_page, time_shown }
+import ./helpers/player { Move, code_in, copy_link, dials, make, open_level, open_page }
+import ./helpers/readouts { readings, time_shown }
 import ../rules/gift
 import ../rules/sun
 
@@ -19,15 +20,7 @@ fn set_up() -> BrowserTab {
   tab
 }
 
-fn slopes(tab: BrowserTab) -> List<Text> { tab.texts(css(".reading"))[..2] }
-
-fn code_in(link: Str) -> Text { link.cut('=').1 else panic("the link has no code") }
-
-fn copy_link(tab: BrowserTab) -> Text {
-  tab.set_clipboard("")
-  tab.click("Copy a link")
-  code_in(tab.copied() else "")
-}
+fn slopes(tab: BrowserTab) -> List<Text> { readings(tab)[..2] }
 
 fn try_it(tab: BrowserTab) -> Text {
   tab.click("Try it")

@@ -1,13 +1,12 @@
 // On a touch screen, a finger that lands on a slider may only be scrolling the panel.
 import test_tabs { BrowserTab, css, wait }
-import ./player { open_touch_screen, time_shown, touch }
+import ./helpers/player { open_touch_screen, touch }
+import ./helpers/readouts { readings, time_shown }
 import ../rules/space { Point, point }
 
 with test_tabs
 
 const kite_dials: List<Text> = ["-9.8°", "-0.1°", "303°"]
-
-fn readings(tab: BrowserTab) -> List<Text> { tab.texts(css(".reading")) }
 
 // The point of the window that's this share of the way along a slider.
 fn along(tab: BrowserTab, slider: Str, share: F64) -> Point {

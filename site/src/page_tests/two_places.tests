@@ -1,9 +1,7 @@
 // In Hard 1, some shards serve both pictures.
 import test_tabs { BrowserTab, css, wait }
-import ./player {
-  camera_of, color_at, fresh_endless, glimpse_color, open_page, open_saved, point_to, ring_at,
-  time_shown,
-}
+import ./helpers/player { fresh_endless, open_page, open_saved, point_to, ring_at }
+import ./helpers/readouts { camera_of, color_at, glimpse_color, time_shown }
 import ../rules/game { Game }
 import ../rules/mirror { Setting }
 import ../rules/polygon { Polygon }

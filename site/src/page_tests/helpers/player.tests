@@ -1,22 +1,21 @@
 // Helpers for the page tests, which play with the pointer as a person does.
 import json { Json }
 import test_tabs { BrowserTab, css, open_blank_tab, wait }
-import ../camera { Camera }
-import ../grip
-import ../rules/endless/id { Id }
-import ../rules/endless/maker
-import ../rules/game { Game }
-import ../rules/levels
-import ../rules/light { Mirror }
-import ../rules/mirror { Setting }
-import ../rules/puzzle { Puzzle }
-import ../rules/space { Point, point }
-import ../rules/sun { Time }
+import ./readouts { camera_of, readings, room }
+import ../../camera { Camera }
+import ../../grip
+import ../../rules/endless/id { Id }
+import ../../rules/endless/maker
+import ../../rules/game { Game }
+import ../../rules/levels
+import ../../rules/light { Mirror }
+import ../../rules/mirror { Setting }
+import ../../rules/puzzle { Puzzle }
+import ../../rules/space { Point, point }
+import ../../rules/sun { Time }
 
 // The kite's patch starts here, and belongs at about 0,1.
 pub const kite_start = point(-28.0, 3.0)
-
-pub fn room() -> Text { css("#room") }
 
 pub fn open_page(address: Str = "/") -> BrowserTab {
   tab = open_blank_tab()
@@ -62,11 +61,6 @@ pub fn saved_settings(tab: BrowserTab, key: Str) -> List<Setting> {
   progress.records.get(key)?.settings else panic("it isn't saved")
 }
 
-pub fn camera_of(tab: BrowserTab) -> Camera {
-  box = tab.bounding_box(room())
-  Camera(box.width, box.height)
-}
-
 pub fn fresh(title: Str) -> Game {
   level = levels.all.first_where(it => it.title == title) else panic("there's no such level")
   Game(level.puzzle())
@@ -76,31 +70,13 @@ pub fn fresh_endless(code: Str) -> Game {
   Game(maker.puzzle_of(Id.read(code) else panic("there's no such puzzle")))
 }
 
-pub fn matches(tab: BrowserTab) -> List<Text> { tab.texts(css(".match")) }
-
-pub fn time_shown(tab: BrowserTab) -> Text { tab.texts(css("time")).join("") }
-
-// The red, green and blue of a spot on the wall.
-pub fn color_at(tab: BrowserTab, spot: Point) -> (Int, Int, Int) {
-  pixel = camera_of(tab).from_wall(spot)
-  color = tab.color_at(room(), pixel.x, pixel.y)
-  (color.r, color.g, color.b)
-}
-
-pub fn glimpse(picture: Int) -> Text { css(".pictures li:nth-child({picture + 1}) .glimpse") }
-
-// The color of a spot in the small view of a picture's frame, which is 60 by 48 centimeters.
-pub fn glimpse_color(tab: BrowserTab, picture: Int, spot: Point) -> (Int, Int, Int) {
-  color = tab.color_at(glimpse(picture), (30.0 + spot.x) * 1.5, (24.0 - spot.y) * 1.5)
-  (color.r, color.g, color.b)
-}
-
-pub fn is_lit(tab: BrowserTab, spot: Point) -> Bool { color_at(tab, spot).0 > 200 }
-
-// A patch's number may cover its very middle, so this looks just below that.
-pub fn has_patch(tab: BrowserTab, middle: Point) -> Bool { is_lit(tab, middle - point(0.0, 2.0)) }
-
 pub fn point_to(tab: BrowserTab, pixel: Point) { tab.point_at(room(), pixel.x, pixel.y) }
+
+pub fn click_at(tab: BrowserTab, pixel: Point) {
+  point_to(tab, pixel)
+  tab.pointer_down()
+  tab.pointer_up()
+}
 
 pub fn drag(tab: BrowserTab, from: Point, to: Point) {
   point_to(tab, from)
@@ -162,13 +138,13 @@ fn select(tab: BrowserTab, shard: Int) { tab.click(css(".picker button", text: "
 
 // The tilt, lean and spin of every shard.
 pub fn dials(tab: BrowserTab) -> List<Text> {
-  var readings = List<Text>()
+  var rows = List<Text>()
   for shard in reverse 0..tab.count(css(".picker button")) {
     select(tab, shard)
-    readings.insert(0, tab.texts(css(".reading")).join(" "))
+    rows.insert(0, readings(tab).join(" "))
   }
 
-  readings
+  rows
 }
 
 // Each of the ways to turn a shard.
@@ -187,4 +163,13 @@ pub fn make(tab: BrowserTab, puzzle: Puzzle, shard: Int, move: Move) {
       drag(tab, stand, stand + point(10.0, -20.0))
     }
   }
+}
+
+pub fn code_in(link: Str) -> Text { link.cut('=').1 else panic("the link has no code") }
+
+// Presses "Copy a link" in the Studio, and returns the picture's code.
+pub fn copy_link(tab: BrowserTab) -> Text {
+  tab.set_clipboard("")
+  tab.click("Copy a link")
+  code_in(tab.copied() else "")
 }

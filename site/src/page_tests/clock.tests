@@ -1,9 +1,9 @@
-import json
-import test_tabs { BrowserTab, becomes_true, css, wait }
-import ./helpers/player { Move, dials, drag, fresh, kite_start, make, open_level, open_page, place }
+import test_tabs { BrowserTab, becomes_true, wait }
+import ./helpers/opening { open_level, open_page }
+import ./helpers/player { Move, aim_sample, dials, drag, make, place }
 import ./helpers/readouts { camera_of, has_patch, is_lit, matches, notices, readings, time_shown }
-import ../rules/game { Game }
-import ../rules/gift
+import ./helpers/samples { fresh, fresh_studio, kite_start, three_shards }
+import ./helpers/saved { progress_text, record_text, saved_text }
 import ../rules/space { point }
 import ../rules/sun
 
@@ -53,7 +53,7 @@ test "no use of the clock moves a mirror, even one that's near enough to settle"
   place(tab, fresh("Kite"), 0)
   tab.press("up")
   wait(500ms)
-  (before, saved) = (readings(tab), tab.stored(:local, "sunlight"))
+  (before, saved) = (readings(tab), saved_text(tab))
   expect before.size == 3 and saved is not none and matches(tab) != ["100%"]
 
   tab.type("Time of day", "{sun.at(15, 0)}")
@@ -65,7 +65,7 @@ test "no use of the clock moves a mirror, even one that's near enough to settle"
   wait(3s)
   expect time_shown(tab) != "11:00" and readings(tab) == before
   expect becomes_true(10s, () => tab.is_visible("Let the clock run"))
-  expect readings(tab) == before and tab.stored(:local, "sunlight") == saved
+  expect readings(tab) == before and saved_text(tab) == saved
 }
 
 test "an arrow key that's pressed while a hint winds the clock moves the patch only a little" {
@@ -96,10 +96,8 @@ test "a move that's made while the clock is being wound is the one that it would
   expect outcomes[1] == outcomes[0] and outcomes[2] == outcomes[0]
 }
 
-const with_seconds = "/?picture=48630_x_-810.40.40_x_-1190.-1530.200_x_-800.-2890.310_x"
-
 test "the slider reaches a picture's hour that has seconds, and its keys step on from there" {
-  tab = open_page(address: with_seconds)
+  tab = open_page(address: "/?picture={three_shards}")
   tab.type("Time of day", "{sun.at(13, 20)}")
   expect notices(tab) == ["The picture is due at 13:30."]
   tab.type("Time of day", "{sun.at(13, 30)}")
@@ -140,21 +138,17 @@ test "however the clock is stopped while it reads a picture's hour, it's at that
 
 test "in the Studio, a clock that's stopped while it reads the saved hour gives the same link" {
   tab = open_level("Studio")
-  tab.type("Tilt", "-680")
-  tab.type("Lean", "1880")
+  aim_sample(tab)
   run_for_a_moment(tab)
   tab.click("Try it")
   expect tab.address().starts_with("/?picture=43200_")
 }
 
 test "Start over and Undo set the Studio's hour exactly, though the two read the same" {
-  tab = open_page()
-  settings = json.encode(Game(gift.studio()).settings)
-  record = "\{\"Studio\":\{\"settings\":{settings},\"time\":43230}}"
-  tab.store(:local, "sunlight", "\{\"last_played\":\"Studio\",\"records\":{record}}")
-  tab.reload()
+  record = record_text("Studio", fresh_studio().settings, time: 43230)
+  tab = open_page(saved: progress_text([record], last_played: "Studio"))
   for (button, hour) in [("Start over", 43200), ("Undo", 43230)] {
     tab.click(button)
-    expect (tab.stored(:local, "sunlight") else "").contains("\"time\":{hour}")
+    expect (saved_text(tab) else "").contains("\"time\":{hour}")
   }
 }

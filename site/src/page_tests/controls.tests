@@ -1,6 +1,8 @@
 import test_tabs { BrowserTab, css, wait }
-import ./helpers/player { fresh, kite_start, open_level, open_page, place, point_to }
+import ./helpers/opening { open_level, open_page }
+import ./helpers/player { place, point_to }
 import ./helpers/readouts { camera_of, has_patch, matches, readings, room, time_shown }
+import ./helpers/samples { fresh, kite_start }
 import ../rules/mirror { Setting }
 import ../rules/space { point }
 

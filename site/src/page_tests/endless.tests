@@ -1,16 +1,14 @@
-import json
 import test_tabs { BrowserTab, css, open_blank_tab, wait }
-import ./helpers/player { dials, fresh_endless, make, open_level, open_page, win }
+import ./helpers/opening { choose, open_level, open_page }
+import ./helpers/player { dials, make, win }
 import ./helpers/readouts { matches, time_shown, title }
+import ./helpers/samples { damaged, fresh_endless, sample_at_noon, victory }
+import ./helpers/saved { progress_text, record_text }
 import ../rules/endless/id { Grade }
 import ../rules/game { Game }
 import ../rules/sun
 
 with test_tabs
-
-const won = "The desk has its light."
-const damaged = "That link is damaged, so its picture couldn't be opened."
-const one_shard = "43200_-680.1880.98_x_x_x_x_x_x"
 
 // What the dials say of a game's mirrors.
 fn dials_of(game: Game) -> List<Text> {
@@ -27,15 +25,15 @@ test "an address opens its puzzle, which can be won with the pointer and leads t
     ("hard-1", "Hard 1", "hard-2", "Hard 2"),
   )
   (tab, game) = (open_page(address: "/?puzzle={code}"), fresh_endless(code))
-  expect title(tab) == name and dials(tab) == dials_of(game) and not tab.is_visible(won)
+  expect title(tab) == name and dials(tab) == dials_of(game) and not tab.is_visible(victory)
   expect time_shown(tab) == sun.clock_text(game.puzzle.pictures[0].time)
   win(tab, game)
-  expect tab.is_visible(won) and matches(tab).all(percent => percent == "100%")
+  expect tab.is_visible(victory) and matches(tab).all(percent => percent == "100%")
   tab.click("Next puzzle")
   expect title(tab) == next_name and tab.address() == "/?puzzle={next_code}"
-  expect not tab.is_visible(won) and tab.is_disabled("Undo")
+  expect not tab.is_visible(victory) and tab.is_disabled("Undo")
   tab.back()
-  expect title(tab) == name and tab.is_visible(won)
+  expect title(tab) == name and tab.is_visible(victory)
   tab.forward()
   expect title(tab) == next_name
 }
@@ -46,8 +44,7 @@ test "the plain address opens the last level or the Studio, and never an endless
   tab.visit("/?puzzle=easy-7")
   make(tab, fresh_endless("easy-7").puzzle, 0, :drag)
   expect title(tab) == "Easy 7" and title(open_page()) == last
-  tab.click("Levels")
-  tab.click("Fish")
+  choose(tab, "Fish")
   expect title(tab) == "Fish" and tab.address() == "/"
   tab.back()
   expect title(tab) == "Easy 7"
@@ -82,7 +79,7 @@ test "any other value in the address is a damaged link" {
 }
 
 test "a sent picture in the address wins, whether or not the puzzle beside it is damaged" {
-  tab = open_page(address: "/?puzzle={each("hard-12", "hard-0")}&picture={one_shard}")
+  tab = open_page(address: "/?puzzle={each("hard-12", "hard-0")}&picture={sample_at_noon}")
   expect title(tab) == "A gift of light" and tab.count(css(".picker button")) == 1
   expect not tab.is_visible(damaged)
 }
@@ -106,11 +103,6 @@ test "Undo, Start over and other tabs work as in a level, and each puzzle has it
   expect dials(tab) == moved and dials(twin) == moved
   neighbor.reload()
   expect dials(neighbor) == dials_of(fresh_endless("hard-13"))
-}
-
-fn choose(tab: BrowserTab, grade: Str) {
-  tab.click("Levels")
-  tab.click(grade)
 }
 
 fn open_number(tab: BrowserTab, grade: Str, typed: Str) {
@@ -144,24 +136,21 @@ test "a grade opens its lowest unwon number, and counts its wins apart from the 
   open_number(tab, "Easy", "999")
   win(tab, fresh_endless("easy-999"))
   tab.click("Next puzzle")
-  expect title(tab) == "Easy 1" and tab.is_visible(won)
+  expect title(tab) == "Easy 1" and tab.is_visible(victory)
   tab.click("Levels")
   expect wins(tab)[0] == "3 of 999 won"
 }
 
 test "with every puzzle won but one, that one opens, and the other grades open at 1" {
   set_time_limit(120s)
-  settings = json.encode(fresh_endless("medium-1").settings)
+  settings = fresh_endless("medium-1").settings
   records = Grade.all.flat_map(grade => {
-    List.filled_by(
-      999,
-      i => "\"{grade.name}-{i + 1}\":\{\"settings\":{settings},\"is_won\":{grade != :hard or i != 998}}",
-    )
+    List.filled_by(999, i => {
+      record_text("{grade.name}-{i + 1}", settings, is_won: grade != :hard or i != 998)
+    })
   })
 
-  tab = open_blank_tab()
-  tab.store(:local, "sunlight", "\{\"records\":\{{records.join(",")}}}")
-  tab.visit("/")
+  tab = open_page(saved: progress_text(records))
   tab.click("Levels")
   expect wins(tab) == ["999 of 999 won", "999 of 999 won", "998 of 999 won"]
   tab.click("Hard")
@@ -198,7 +187,7 @@ test "a number that isn't a whole one from 1 to 999 is refused with a sentence" 
 }
 
 test "a puzzle can be chosen from a sent picture whose address already names it" {
-  tab = open_page(address: "/?puzzle=hard-1&picture={one_shard}")
+  tab = open_page(address: "/?puzzle=hard-1&picture={sample_at_noon}")
   choose(tab, "Hard")
   tab.reload()
   expect title(tab) == "Hard 1" and tab.address() == "/?puzzle=hard-1"

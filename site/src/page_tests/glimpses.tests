@@ -1,7 +1,8 @@
 // These read the small views on the pictures' buttons.
 import test_tabs { css, wait }
-import ./helpers/player { fresh, open_level, open_saved }
+import ./helpers/opening { choose, open_level, open_saved }
 import ./helpers/readouts { glimpse, glimpse_color }
+import ./helpers/samples { fresh, light_colors }
 import ../rules/game { Game }
 import ../rules/mirror { Setting }
 import ../rules/space { Point, point }
@@ -12,7 +13,6 @@ with test_tabs
 
 const dark = (24, 26, 40)
 const target_colors = [dark, (59, 64, 82), (86, 93, 115)]
-const light_colors = [(237, 168, 96), (254, 222, 137), (255, 242, 168), (255, 250, 191)]
 
 // How many patches there are at a spot, and how many are wanted. It's none near an edge of either,
 // where a pixel is a blend or has the target's outline. A pixel is about 0.7 across.
@@ -34,8 +34,7 @@ test "just the levels with two pictures have small views" {
 
 test "each small view has its own target" {
   tab = open_level("Wings")
-  tab.click("Levels")
-  tab.click("Hat trick")
+  choose(tab, "Hat trick")
 
   // The first spot is only in the hat's crown, and the second only in the rabbit's ear.
   (crown, ear) = (point(7.0, 6.0), point(-10.0, 16.0))

@@ -1,6 +1,8 @@
 import test_tabs { BrowserTab, css, wait }
-import ./helpers/player { drag, fresh, open_level, open_page, place, ring_at }
+import ./helpers/opening { open_level, open_page }
+import ./helpers/player { drag, place, ring_at }
 import ./helpers/readouts { camera_of, color_at, matches, notices, time_shown }
+import ./helpers/samples { fresh, hint_color }
 import ../rules/game { Game }
 import ../rules/space { point }
 import ../rules/sun
@@ -20,11 +22,11 @@ test "a hint outlines the shard's place until it's there" {
 
   // This is halfway along an edge of the kite.
   edge = point(3.0, -7.5)
-  expect color_at(tab, edge) != (110, 230, 255)
+  expect color_at(tab, edge) != hint_color
   tab.click("Hint")
-  expect color_at(tab, edge) == (110, 230, 255)
+  expect color_at(tab, edge) == hint_color
   place(tab, fresh("Kite"), 0)
-  expect color_at(tab, edge) != (110, 230, 255) and tab.is_disabled("Hint")
+  expect color_at(tab, edge) != hint_color and tab.is_disabled("Hint")
 }
 
 test "a hint passes over shards that are in place, and goes to the right picture's hour" {

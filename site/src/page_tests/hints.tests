@@ -1,7 +1,10 @@
 // A hint lasts until its shard is in place or the puzzle is won.
 import test_tabs { BrowserTab, wait }
-import ./helpers/player { fresh, fresh_endless, open_page, open_saved, win }
+import ./helpers/opening { open_page, open_saved }
+import ./helpers/player { win }
 import ./helpers/readouts { color_at, matches }
+import ./helpers/samples { fresh, fresh_endless, hint_color }
+import ./helpers/saved { saved_text, store_text }
 import ../rules/game { Game, opening_time }
 
 with test_tabs
@@ -20,7 +23,7 @@ fn outlined(tab: BrowserTab, game: Game) -> List<Int> {
   List.filled_by(game.settings.size, i => i + 1).filter(number => {
     home = game.home_of(number - 1, opening_time(game.puzzle)) else panic("it has no place")
     edges = home.patch.whole.edges()
-    edges.count(it => color_at(tab, it.from.mix(it.to, 0.5)) == (110, 230, 255)) >= edges.size - 1
+    edges.count(it => color_at(tab, it.from.mix(it.to, 0.5)) == hint_color) >= edges.size - 1
   })
 }
 
@@ -61,13 +64,13 @@ test "a hint ends with its shard in place or the puzzle won, however that comes,
   if is_won { game.restore(copy game.puzzle.solution) }
   game.set(0, game.puzzle.solution[0].nudged(tilt: if is_won { 1 } else { 0 }))
   (tab, spin) = (open_saved("Sailboat", game), game.settings[0].spin)
-  saved = tab.stored(:local, "sunlight")
+  saved = saved_text(tab)
   tab.type("Spin", "{(spin + 90) % 360}")
   tab.click("Hint")
   expect outlined(tab, game) == [1]
   match way {
     :undo => tab.click("Undo")
-    :other_tab => tab.store(:local, "sunlight", saved)
+    :other_tab => store_text(tab, saved)
     :dial => tab.type("Spin", "{spin}")
   }
 

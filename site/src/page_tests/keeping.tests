@@ -1,9 +1,11 @@
 // Nothing that a player has made is lost.
 import random
-import test_tabs { BrowserTab, css, open_blank_tab, wait }
-import ./helpers/player { Move, dials, fresh, make, open_level, open_page, place }
+import test_tabs { BrowserTab, css, wait }
+import ./helpers/opening { choose, open_level, open_page }
+import ./helpers/player { Move, dials, make, place }
 import ./helpers/readouts { readings, time_shown }
-import ../rules/gift { Gift }
+import ./helpers/samples { fresh, read_gift }
+import ../rules/gift
 import ../rules/place as sites { Place }
 import ../rules/sun
 
@@ -11,22 +13,12 @@ with test_tabs
 
 const two_shards = "43200_x_x_-1258.900.120_-900.0.30_x_x_x"
 
-const places: List<Place> = [
-  :level(1),
-  :studio,
-  :sent(Gift.read(two_shards) else panic("the code is damaged")),
-]
+const places: List<Place> = [:level(1), :studio, :sent(read_gift(two_shards))]
 
 fn open_place(chosen: Place, browser: Str = "tab") -> BrowserTab {
-  tab = open_blank_tab(browser: browser)
-  tab.resize(1280, 800)
-  tab.visit(if chosen is :sent(present) { "/?picture={present.code()}" } else { "/" })
-  wait(50ms)
-  if chosen is not :sent(_) {
-    tab.click("Levels")
-    tab.click(chosen.key())
-  }
-
+  address = if chosen is :sent(present) { "/?picture={present.code()}" } else { "/" }
+  tab = open_page(address: address, browser: browser)
+  if chosen is not :sent(_) { choose(tab, chosen.key()) }
   tab
 }
 

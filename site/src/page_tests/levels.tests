@@ -1,12 +1,13 @@
-import test_tabs { BrowserTab, css, open_blank_tab, wait }
-import ./helpers/player { drag, fresh, open_level, open_page, place }
+import test_tabs { open_blank_tab, wait }
+import ./helpers/opening { choose, open_level, open_page }
+import ./helpers/player { drag, place }
 import ./helpers/readouts { camera_of, matches, time_shown, title }
+import ./helpers/samples { fresh, victory }
+import ./helpers/saved { store_text }
 import ../rules/levels
 import ../rules/space { point }
 
 with test_tabs
-
-const won = "The desk has its light."
 
 test "every level can be won with the pointer" {
   set_time_limit(5m)
@@ -16,19 +17,21 @@ test "every level can be won with the pointer" {
     tab.type("Time of day", "{picture.time}")
     for shard in 0..game.settings.size {
       if game.home_of(shard, picture.time)?.time != picture.time { continue }
-      expect not tab.is_visible(won)
+      expect not tab.is_visible(victory)
       place(tab, game, shard)
     }
   }
 
-  expect tab.is_visible(won) and matches(tab) == List<Text>.filled(level.drawings.size, "100%")
+  expect tab.is_visible(victory) and matches(tab) == List<Text>.filled(level.drawings.size, "100%")
 }
 
 test "a win leads to the next level, and is remembered after a reload" {
   tab = open_page()
   place(tab, fresh("Kite"), 0)
   tab.click("Next level")
-  expect title(tab) == "Sailboat" and tab.is_visible("Level 2 of 11") and not tab.is_visible(won)
+  expect title(tab) == "Sailboat"
+    and tab.is_visible("Level 2 of 11")
+    and not tab.is_visible(victory)
   tab.reload()
   expect title(tab) == "Sailboat" and time_shown(tab) == "10:30"
   tab.click("Levels")
@@ -41,7 +44,7 @@ test "a level stays lit in the list when its picture is pulled apart" {
   tab = open_page()
   place(tab, fresh("Kite"), 0)
   drag(tab, camera_of(tab).origin, camera_of(tab).from_wall(point(40.0, 0.0)))
-  expect matches(tab) == ["0%"] and not tab.is_visible(won)
+  expect matches(tab) == ["0%"] and not tab.is_visible(victory)
   tab.click("Levels")
   expect tab.is_visible("Kite, lit")
 }
@@ -50,19 +53,17 @@ test "changing level stops the clock, and selects a shard that's there" {
   (tab, game) = (open_level("Cat"), fresh("Cat"))
   place(tab, game, 6)
   tab.click("Let the clock run")
-  tab.click("Levels")
-  tab.click("Kite")
+  choose(tab, "Kite")
   wait(300ms)
   expect time_shown(tab) == "11:00"
   place(tab, fresh("Kite"), 0)
-  expect tab.is_visible(won)
+  expect tab.is_visible(victory)
 }
 
 test "saved text that's damaged, or doesn't fit the level, gives a fresh start" {
   tab = open_blank_tab()
-  tab.store(
-    :local,
-    "sunlight",
+  store_text(
+    tab,
     each(
       "nonsense",
       `{"last_played":"Gone","records":{"Kite":{"settings":[{},{}]}}}`,
@@ -72,5 +73,5 @@ test "saved text that's damaged, or doesn't fit the level, gives a fresh start" 
   tab.visit("/")
   wait(50ms)
   place(tab, fresh("Kite"), 0)
-  expect tab.is_visible(won)
+  expect tab.is_visible(victory)
 }

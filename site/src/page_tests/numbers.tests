@@ -1,11 +1,12 @@
 // These read the patches' numbers back from the canvas.
-import test_tabs { BrowserTab, css, open_blank_tab, wait }
-import ./helpers/player { click_at, dials, drag, fresh, open_level, open_saved, place, ring_at }
+import test_tabs { BrowserTab, wait }
+import ./helpers/opening { choose, open_level, open_saved, open_touch_screen }
+import ./helpers/player { click_at, dials, drag, place, ring_at }
 import ./helpers/readouts { camera_of, pixel_color, room, selected }
+import ./helpers/samples { fresh, fresh_studio, knob_color }
 import ../grip { sill_number_of }
 import ../rules/brightness
 import ../rules/game { Game, opening_time }
-import ../rules/gift
 import ../rules/mirror { Setting }
 import ../rules/space { Point, point }
 import ../rules/sun { Time }
@@ -38,7 +39,7 @@ fn glyph_at(tab: BrowserTab, pixel: Point) -> List<Int> {
 
 test "each patch starts with its own shard's number, as that's written on the sill" {
   set_time_limit(120s)
-  (title, game) = each(("Sailboat", fresh("Sailboat")), ("Studio", Game(gift.studio())))
+  (title, game) = each(("Sailboat", fresh("Sailboat")), ("Studio", fresh_studio()))
   (tab, time) = (open_level(title), opening_time(game.puzzle))
   shards = List.filled_by(game.settings.size, i => i)
   expect numbered(tab, game, time) == shards.map(i => i + 1)
@@ -70,12 +71,8 @@ test "a drag from Hat trick's 8 aims shard 8, though it's on the smaller patch o
 }
 
 test "on a phone, a touch on the Studio's 2 aims shard 2, and one on the knob by it spins shard 1" {
-  (tab, game) = (open_blank_tab(), Game(gift.studio()))
-  tab.add_touch_screen()
-  tab.resize(390, 800)
-  tab.visit("/")
-  tab.click("Levels")
-  tab.click("Studio")
+  (tab, game) = (open_touch_screen(390, 800), fresh_studio())
+  choose(tab, "Studio")
   wait(50ms)
   before = dials(tab)
   knob = camera_of(tab).from_wall(ring_at(game, 0, game.settings[0], sun.noon).knob)
@@ -128,7 +125,7 @@ test "the numbers go while the clock runs" {
 }
 
 test "in the studio, a patch in the frame has a number only while it's blocked" {
-  var game = Game(gift.studio())
+  var game = fresh_studio()
   tab = open_level("Studio")
   for (tilt, lean, spin, is_blocked) in [(-680, 1880, 98, false), (-610, 3170, 205, true)] {
     for (dial, value) in [("Tilt", tilt), ("Lean", lean), ("Spin", spin)] {
@@ -159,7 +156,7 @@ test "a number lies under the knob" {
   tab = open_saved("Sailboat", game)
   middle = middle_of(tab, game, 1, time)
   expect (middle - camera_of(tab).from_wall(knob)).length() < 2.0
-  expect pixel_color(tab, middle + point(0.0, 8.0)) == (255, 243, 196)
+  expect pixel_color(tab, middle + point(0.0, 8.0)) == knob_color
   tab.click("Shard 3")
   expect has_disc(tab, middle)
 }

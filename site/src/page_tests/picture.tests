@@ -1,25 +1,15 @@
 // These read the canvas and the match back, and compare them with answers found in another way.
 import test_tabs { wait }
-import ./helpers/player { fresh, open_saved, ring_at }
+import ./helpers/opening { open_saved }
+import ./helpers/player { ring_at }
 import ./helpers/readouts { color_at, is_lit, matches }
+import ./helpers/samples { fresh, light_colors, solved }
 import ../rules/game { Game }
 import ../rules/space { Point, heading, point }
 import ../rules/sun { Time }
 import ../rules/tracer
 
 with test_tabs
-
-// The colors of the wall under one to eight patches.
-const light_colors = [
-  (237, 168, 96), (254, 222, 137), (255, 242, 168), (255, 250, 191), (255, 253, 207),
-  (255, 254, 220), (255, 255, 229), (255, 255, 236),
-]
-
-fn solved(title: Str) -> Game {
-  var game = fresh(title)
-  game.restore(copy game.puzzle.solution)
-  game
-}
 
 // It's none near the edge of a patch, where a pixel is a blend. A pixel is about 0.12 across.
 fn traced(game: Game, time: Time, spot: Point) -> Int? {

@@ -1,6 +1,8 @@
-import test_tabs { open_blank_tab, wait }
-import ./helpers/player { drag, fresh, kite_start, open_page, place }
+import test_tabs
+import ./helpers/opening { open_page, open_touch_screen }
+import ./helpers/player { drag, place }
 import ./helpers/readouts { camera_of, has_patch, matches, room }
+import ./helpers/samples { fresh, kite_start }
 import ../rules/space { point }
 
 with test_tabs
@@ -24,11 +26,7 @@ test "a patch that's dragged off the canvas stays in view" {
 }
 
 test "a second finger is ignored, and a touch that's canceled puts the patch back" {
-  tab = open_blank_tab()
-  tab.add_touch_screen()
-  tab.resize(1280, 800)
-  tab.visit("/")
-  wait(50ms)
+  tab = open_touch_screen(1280, 800)
   lens = camera_of(tab)
   (from, to) = (lens.from_wall(kite_start), lens.from_wall(point(10.0, 0.0)))
   tab.finger_down(room(), from.x, from.y)

@@ -1,13 +1,16 @@
 // A picture that was sent and won can be changed in the studio.
 import test_tabs { BrowserTab, css, wait }
-import ./helpers/player {
-  code_in, copy_link, dials, drag, fresh, fresh_endless, open_level, open_page, place, ring_at,
-  saved_settings, win,
-}
+import ./helpers/opening { open_level, open_page }
+import ./helpers/player { aim_sample, code_in, copy_link, dials, drag, place, ring_at, win }
 import ./helpers/readouts { camera_of, has_patch, matches, readings, selected, time_shown, title }
+import ./helpers/samples {
+  fresh, fresh_endless, fresh_sent, fresh_studio, only_shard_4, read_gift, sample_at_noon,
+  three_shards, victory,
+}
+import ./helpers/saved { saved_settings, saved_text }
 import ../rules/brightness
 import ../rules/game { Game }
-import ../rules/gift { Gift }
+import ../rules/gift
 import ../rules/space { point }
 
 with test_tabs
@@ -15,17 +18,13 @@ with test_tabs
 const change = "Change this picture"
 const question = "Replace your Studio picture?"
 
-const one_shard = "43200_-680.1880.98_x_x_x_x_x_x"
-const three_shards = "48630_x_-810.40.40_x_-1190.-1530.200_x_-800.-2890.310_x"
 const seven_shards = "39600_-900.2670.0_-890.2490.50_-1140.1630.100_-1100.1030.150_-1140.440.200_-890.-500.250_-900.-670.300"
-
-fn read_gift(code: Str) -> Gift { Gift.read(code) else panic("the code is damaged") }
 
 fn win_sent(tab: BrowserTab, code: Str) {
   tab.visit("/?picture={code}")
   wait(50ms)
   expect title(tab) == "A gift of light" and not tab.is_visible(change)
-  game = Game(read_gift(code).puzzle(gift.studio().shards))
+  game = fresh_sent(code)
   for shard in 0..game.settings.size { place(tab, game, shard) }
   expect matches(tab) == ["100%"]
 }
@@ -38,13 +37,13 @@ fn open_won(code: Str) -> BrowserTab {
 
 // The studio as the page has saved it.
 fn saved_studio(tab: BrowserTab) -> Game {
-  var sill = Game(gift.studio())
+  var sill = fresh_studio()
   sill.restore(saved_settings(tab, "Studio"))
   sill
 }
 
 test "a sent picture that's been won opens in the studio, with the other shards beside the frame" {
-  tab = open_won(one_shard)
+  tab = open_won(sample_at_noon)
   tab.click(change)
   expect title(tab) == "Studio" and tab.address() == "/" and time_shown(tab) == "12:00"
   expect tab.count(css(".picker button")) == 7 and selected(tab) == "1"
@@ -114,7 +113,7 @@ test "a win that's a little off gives the link's setting, and Back returns to it
 
 test "Make your own leaves the studio as it was, and the button goes when the win does" {
   start = dials(open_level("Studio"))
-  tab = open_won(one_shard)
+  tab = open_won(sample_at_noon)
   tab.click("Make your own")
   expect title(tab) == "Studio" and dials(tab) == start
   tab.back()
@@ -127,12 +126,12 @@ test "a level or an endless puzzle that's won has no such button" {
   (address, game) = each(("/", fresh("Kite")), ("/?puzzle=easy-1", fresh_endless("easy-1")))
   tab = open_page(address: address)
   win(tab, game)
-  expect tab.is_visible("The desk has its light.") and not tab.is_visible(change)
+  expect tab.is_visible(victory) and not tab.is_visible(change)
 }
 
 test "both buttons fit a phone side by side, and the help explains the new one" {
   (width, height) = each((360, 740), (740, 360))
-  tab = open_won(one_shard)
+  tab = open_won(sample_at_noon)
   tab.resize(width, height)
   wait(50ms)
   for target in [css("html"), css("aside"), "Make your own", change] {
@@ -146,7 +145,7 @@ test "both buttons fit a phone side by side, and the help explains the new one" 
   expect title(tab) == "Studio"
   tab.back()
   tab.click(change)
-  expect copy_link(tab) == one_shard
+  expect copy_link(tab) == sample_at_noon
   tab.click("How to play")
   expect tab.has_text(css("dialog"), "“{change}” opens it in the Studio")
 }
@@ -167,14 +166,13 @@ test "a spare that had to be turned away is dragged up from the sill" {
 test "a shard that an edited link aims outside the frame isn't the one that's selected" {
   tab = open_won("43200_7000.0.0_x_x_-900.0.30_x_x_x")
   tab.click(change)
-  expect selected(tab) == "4" and copy_link(tab) == "43200_x_x_x_-900.0.30_x_x_x"
+  expect selected(tab) == "4" and copy_link(tab) == only_shard_4
 }
 
 // The studio has a picture of the player's own, at 12:20, when a sent one is won.
 fn open_won_over_own() -> (BrowserTab, Text) {
   tab = open_level("Studio")
-  tab.type("Tilt", "-680")
-  tab.type("Lean", "1880")
+  aim_sample(tab)
   tab.type("Time of day", "44400")
   own = copy_link(tab)
   win_sent(tab, three_shards)
@@ -197,7 +195,7 @@ test "any other answer keeps that picture, and all else that's saved" {
   set_time_limit(120s)
   answer = each("keep", "enter", "escape", "reload", "back")
   (tab, own) = open_won_over_own()
-  saved = tab.stored(:local, "sunlight")
+  saved = saved_text(tab)
   tab.click(change)
   expect tab.is_visible(question)
   tab.press("e")
@@ -209,13 +207,13 @@ test "any other answer keeps that picture, and all else that's saved" {
   }
 
   wait(500ms)
-  expect not tab.is_visible(question) and tab.stored(:local, "sunlight") == saved
+  expect not tab.is_visible(question) and saved_text(tab) == saved
   if answer != "back" { tab.click("Make your own") }
   expect copy_link(tab) == own
 }
 
 test "a second press asks only if the studio has changed since the first" {
-  tab = open_won(one_shard)
+  tab = open_won(sample_at_noon)
   for _ in 0..2 {
     tab.click(change)
     expect title(tab) == "Studio" and not tab.is_visible(question)

@@ -1,6 +1,8 @@
 import test_tabs { BrowserTab, css, wait }
-import ./helpers/player { fresh, open_level, open_page, open_touch_screen, place, ring_at, touch }
+import ./helpers/opening { open_level, open_page, open_touch_screen }
+import ./helpers/player { place, ring_at, touch }
 import ./helpers/readouts { camera_of, color_at, is_lit, matches, room }
+import ./helpers/samples { fresh, knob_color }
 import ../camera { Camera }
 import ../grip { knob_radius, number_radius, sill_number_of }
 import ../rules/mirror { Setting }
@@ -37,7 +39,7 @@ test "Kite starts with all of its patch and its knob in view, and can be won fro
 
   knob = ring_at(game, 0, game.settings[0], time).knob
   for way in [point(1.0, 0.0), point(0.0, -1.0), point(-1.0, 0.0)] {
-    expect color_at(tab, knob + way * (9.5 / lens.wall_scale)) == (255, 243, 196)
+    expect color_at(tab, knob + way * (9.5 / lens.wall_scale)) == knob_color
   }
 
   expect matches(tab) == ["0%"]

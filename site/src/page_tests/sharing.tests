@@ -1,23 +1,21 @@
 import random
-import test_tabs { BrowserTab, css, open_blank_tab, wait }
-import ./helpers/player { copy_link, drag, open_level, open_page, open_saved, place, ring_at }
+import test_tabs { BrowserTab, css, wait }
+import ./helpers/opening { choose, open_level, open_page, open_saved }
+import ./helpers/player { copy_link, drag, place, ring_at }
 import ./helpers/readouts { camera_of, is_lit, matches, time_shown, title }
+import ./helpers/samples { damaged, fresh_sent, fresh_studio, only_shard_4, read_gift }
 import ../rules/brightness
-import ../rules/game { Game }
-import ../rules/gift { Gift }
 import ../rules/light
 import ../rules/space { Point, point }
 import ../rules/sun
 
 with test_tabs
 
-const one_shard = "43200_x_x_x_-900.0.30_x_x_x"
-
 fn share_note(tab: BrowserTab) -> Text { tab.texts(css(".share .note")).join("") }
 
 // Drags a patch of the studio from where it starts.
 fn bring(tab: BrowserTab, shard: Int, spot: Point) {
-  studio = Game(gift.studio())
+  studio = fresh_studio()
   start = ring_at(studio, shard, studio.settings[shard], sun.noon).center
   drag(tab, camera_of(tab).from_wall(start), camera_of(tab).from_wall(spot))
 }
@@ -34,12 +32,9 @@ test "a picture from the studio is a puzzle for a friend, with just the shards t
   code = copy_link(tab)
   expect tab.is_visible("The link is copied.")
 
-  friend = open_blank_tab(browser: "friend")
-  friend.resize(1280, 800)
-  friend.visit("/?picture={code}")
-  wait(50ms)
+  friend = open_page(address: "/?picture={code}", browser: "friend")
   expect title(friend) == "A gift of light" and friend.count(css(".picker button")) == 2
-  game = Game((Gift.read(code) else panic("the code is damaged")).puzzle(gift.studio().shards))
+  game = fresh_sent(code)
   for shard in 0..2 { place(friend, game, shard) }
   expect matches(friend) == ["100%"]
   expect is_lit(friend, point(-5.0, 8.0)) and is_lit(friend, point(5.0, 8.0))
@@ -79,7 +74,7 @@ test "the studio says so when a patch that hangs into the frame won't be sent" {
 
 test "each shard that lights the frame is either sent or named, and no other is" {
   set_time_limit(120s)
-  var rng = random.new(each(0..6)), sill = Game(gift.studio())
+  var rng = random.new(each(0..6)), sill = fresh_studio()
   for shard in 0..7 {
     // The first is in the frame, and the rest are about its edge.
     edge = point(F64(rng.below(3) - 1) * 30.0, 24.0) + point(rng.float(), rng.float()) * 16.0 - 4.0
@@ -87,7 +82,7 @@ test "each shard that lights the frame is either sent or named, and no other is"
   }
 
   tab = open_saved("Studio", sill)
-  present = Gift.read(copy_link(tab)) else panic("there's no link")
+  present = read_gift(copy_link(tab))
   warning = share_note(tab).cut('.').1 else ""
   for shard, patch in sill.patches(sun.noon) {
     lights_frame = brightness.measure(light.thrown([patch])).any(level => level > 0)
@@ -107,19 +102,18 @@ test "Back goes from trying a picture to the studio, at the hour when it was mad
 }
 
 test "a gift keeps its mirrors over a reload, and isn't reopened once it's been left" {
-  tab = open_page(address: "/?picture={one_shard}")
+  tab = open_page(address: "/?picture={only_shard_4}")
   tab.type("Spin", "200")
   wait(500ms)
   tab.reload()
   expect title(tab) == "A gift of light" and tab.value("Spin") == "200"
-  tab.click("Levels")
-  tab.click("Fish")
+  choose(tab, "Fish")
   tab.reload()
   expect title(tab) == "Fish"
 }
 
 test "a link that's cut short, or has no light in it, says so and opens the game" {
   tab = open_page(address: "/?picture={each("43200_x_x_x_-900.0", "43200_x_x_x_x_x_x_x")}")
-  expect tab.is_visible("That link is damaged, so its picture couldn't be opened.")
+  expect tab.is_visible(damaged)
   expect title(tab) == "Kite" and tab.address() == "/"
 }

@@ -1,13 +1,12 @@
 // The numbers under the shards' stands can be pressed.
-import test_tabs { BrowserTab, css }
-import ./helpers/player {
-  click_at, dials, drag, fresh, fresh_endless, open_level, open_page, open_saved, open_touch_screen,
-  ring_at, saved_settings, touch,
-}
+import test_tabs { BrowserTab }
+import ./helpers/opening { open_level, open_page, open_saved, open_touch_screen }
+import ./helpers/player { click_at, dials, drag, ring_at, touch }
 import ./helpers/readouts { camera_of, has_patch, pixel_color, selected }
+import ./helpers/samples { fresh, fresh_endless, fresh_studio }
+import ./helpers/saved { saved_settings }
 import ../grip { sill_number_of }
 import ../rules/game { Game, opening_time }
-import ../rules/gift
 import ../rules/space { Point, point }
 
 with test_tabs
@@ -37,7 +36,7 @@ test "a drag from the 2 under its stand moves that patch as far, and no other" {
 }
 
 test "in the Studio, a click on each number on the sill selects that shard" {
-  (tab, game) = (open_level("Studio"), Game(gift.studio()))
+  (tab, game) = (open_level("Studio"), fresh_studio())
   for shard in reverse 0..7 {
     click_at(tab, number_under(tab, game, shard))
     expect selected(tab) == "{shard + 1}"

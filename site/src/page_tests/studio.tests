@@ -1,21 +1,20 @@
 // The picture that's in the studio stays the one that its maker meant.
 import random
 import test_tabs { BrowserTab, css, wait }
-import ./helpers/player { Move, code_in, copy_link, dials, make, open_level, open_page }
+import ./helpers/opening { choose, open_level, open_page }
+import ./helpers/player { Move, aim_sample, code_in, copy_link, dials, make }
 import ./helpers/readouts { readings, time_shown }
+import ./helpers/samples { sample_at_12_20, sample_at_noon }
+import ./helpers/saved { saved_text }
 import ../rules/gift
 import ../rules/sun
 
 with test_tabs
 
-const link_at_noon = "43200_-680.1880.98_x_x_x_x_x_x"
-const link_at_12_20 = "44400_-680.1880.98_x_-1191.-563.118_x_x_x_x"
-
-// Shard 1 is aimed into the frame at noon. By 12:20 the sun has carried shard 3 in too.
+// The sample picture is made at noon, and the clock is then set to 12:20.
 fn set_up() -> BrowserTab {
   tab = open_level("Studio")
-  tab.type("Tilt", "-680")
-  tab.type("Lean", "1880")
+  aim_sample(tab)
   tab.type("Time of day", "{sun.at(12, 20)}")
   tab
 }
@@ -29,20 +28,20 @@ fn try_it(tab: BrowserTab) -> Text {
 
 test "the link that's copied after Back is the puzzle that was tried" {
   tab = set_up()
-  expect try_it(tab) == link_at_12_20
+  expect try_it(tab) == sample_at_12_20
   tab.back()
-  expect time_shown(tab) == "12:20" and copy_link(tab) == link_at_12_20
+  expect time_shown(tab) == "12:20" and copy_link(tab) == sample_at_12_20
 }
 
 test "setting the clock alone doesn't change the picture's hour" {
   tab = set_up()
   tab.reload()
-  expect time_shown(tab) == "12:00" and copy_link(tab) == link_at_noon
+  expect time_shown(tab) == "12:00" and copy_link(tab) == sample_at_noon
 }
 
 test "a link's new hour is one step for Undo, and another tab follows it" {
   (first, second) = (set_up(), open_page())
-  for _ in 0..2 { expect copy_link(first) == link_at_12_20 }
+  for _ in 0..2 { expect copy_link(first) == sample_at_12_20 }
   wait(50ms)
   expect time_shown(second) == "12:20"
   first.click("Undo")
@@ -54,7 +53,7 @@ test "a link's new hour is one step for Undo, and another tab follows it" {
 
 test "a link empties another tab's Undo just when it changes the hour" {
   (first, second) = (set_up(), open_page())
-  expect copy_link(second) == link_at_noon and second.is_disabled("Undo")
+  expect copy_link(second) == sample_at_noon and second.is_disabled("Undo")
   wait(50ms)
   expect first.is_enabled("Undo") and time_shown(first) == "12:20"
   second.type("Time of day", "{sun.at(12, 10)}")
@@ -118,10 +117,7 @@ test "however the studio came by a link, it gives the same one when it's next op
         expect copy_link(other) == code
         other.close()
       }
-      :by_a_level => for title in ["Kite", "Studio"] {
-        tab.click("Levels")
-        tab.click(title)
-      }
+      :by_a_level => for title in ["Kite", "Studio"] { choose(tab, title) }
     }
 
     expect copy_link(tab) == code
@@ -140,7 +136,7 @@ test "Start over scatters the picture only when that's agreed to, and Undo bring
   tab.press("escape")
   expect not tab.is_visible(question) and dials(tab) == made
   tab.reload()
-  expect copy_link(tab) == link_at_12_20
+  expect copy_link(tab) == sample_at_12_20
 
   tab.click("Start over")
   tab.click("Scatter it")
@@ -154,7 +150,7 @@ test "any answer but yes keeps the mirrors and the saved hour, and Undo too if t
   tab = set_up()
   _ = copy_link(tab)
   tab.type("Time of day", "{sun.at(15, 0)}")
-  saved = tab.stored(:local, "sunlight")
+  saved = saved_text(tab)
   tab.click("Start over")
   match answer {
     "keep" => tab.click("Keep it")
@@ -162,7 +158,7 @@ test "any answer but yes keeps the mirrors and the saved hour, and Undo too if t
     else => tab.press(answer)
   }
 
-  expect not tab.is_visible(question) and tab.stored(:local, "sunlight") == saved
+  expect not tab.is_visible(question) and saved_text(tab) == saved
   if answer != "reload" { tab.click("Undo") }
   expect slopes(tab) == ["-6.8°", "18.8°"]
   expect time_shown(tab) == if answer == "reload" { "12:20" } else { "12:00" }
@@ -205,16 +201,15 @@ test "the question goes unanswered when Forward opens another puzzle" {
   tab.forward()
   expect tab.is_visible("A gift of light") and not tab.is_visible(question)
   tab.back()
-  expect copy_link(tab) == link_at_12_20
+  expect copy_link(tab) == sample_at_12_20
 }
 
 test "Start over asks nothing in a new studio, or after a move in a level or a sent puzzle" {
   tab = open_level("Studio")
   tab.click("Start over")
   expect not tab.is_visible(question) and tab.is_disabled("Undo")
-  tab.click("Levels")
-  tab.click("Sailboat")
-  for address in ["/", "/?picture={link_at_12_20}"] {
+  choose(tab, "Sailboat")
+  for address in ["/", "/?picture={sample_at_12_20}"] {
     tab.visit(address)
     start = dials(tab)
     tab.press("e")

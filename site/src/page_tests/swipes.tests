@@ -1,7 +1,9 @@
 // On a touch screen, a finger that lands on a slider may only be scrolling the panel.
 import test_tabs { BrowserTab, css, wait }
-import ./helpers/player { open_touch_screen, touch }
+import ./helpers/opening { choose, open_touch_screen }
+import ./helpers/player { touch }
 import ./helpers/readouts { readings, time_shown }
+import ./helpers/saved { saved_text }
 import ../rules/space { Point, point }
 
 with test_tabs
@@ -51,13 +53,12 @@ test "a sideways drag of a handle turns the shard, as one step for Undo" {
 
 // All that scrolling has to leave as it was.
 fn state_of(tab: BrowserTab) -> (List<Text>, Text, Text?, Bool) {
-  (readings(tab), time_shown(tab), tab.stored(:local, "sunlight"), tab.is_disabled("Undo"))
+  (readings(tab), time_shown(tab), saved_text(tab), tab.is_disabled("Undo"))
 }
 
 fn open_scrolled(title: Str) -> BrowserTab {
   tab = open_touch_screen(390, 800)
-  tab.click("Levels")
-  tab.click(title)
+  choose(tab, title)
   scroll_to_end(tab)
   tab
 }

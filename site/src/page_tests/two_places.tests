@@ -1,7 +1,9 @@
 // In Hard 1, some shards serve both pictures.
 import test_tabs { BrowserTab, css, wait }
-import ./helpers/player { fresh_endless, open_page, open_saved, point_to, ring_at }
+import ./helpers/opening { open_page, open_saved }
+import ./helpers/player { point_to, ring_at }
 import ./helpers/readouts { camera_of, color_at, glimpse_color, time_shown }
+import ./helpers/samples { fresh_endless, hint_color }
 import ../rules/game { Game }
 import ../rules/mirror { Setting }
 import ../rules/polygon { Polygon }
@@ -12,7 +14,6 @@ with test_tabs
 
 const early = sun.at(12, 20)
 const late = sun.at(13, 20)
-const hint_color = (110, 230, 255)
 
 fn place_of(game: Game, shard: Int, picture: Int) -> Polygon? {
   game.puzzle.parts_of(game.puzzle.pictures[picture])[shard]?.whole

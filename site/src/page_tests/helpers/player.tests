@@ -1,74 +1,13 @@
-// Helpers for the page tests, which play with the pointer as a person does.
-import json { Json }
-import test_tabs { BrowserTab, css, open_blank_tab, wait }
+// Plays the page with the pointer, the keys and the dials, as a person does.
+import test_tabs { BrowserTab, css }
 import ./readouts { camera_of, readings, room }
-import ../../camera { Camera }
 import ../../grip
-import ../../rules/endless/id { Id }
-import ../../rules/endless/maker
 import ../../rules/game { Game }
-import ../../rules/levels
 import ../../rules/light { Mirror }
 import ../../rules/mirror { Setting }
 import ../../rules/puzzle { Puzzle }
 import ../../rules/space { Point, point }
 import ../../rules/sun { Time }
-
-// The kite's patch starts here, and belongs at about 0,1.
-pub const kite_start = point(-28.0, 3.0)
-
-pub fn open_page(address: Str = "/") -> BrowserTab {
-  tab = open_blank_tab()
-  tab.resize(1280, 800)
-  tab.visit(address)
-  wait(50ms)
-  tab
-}
-
-pub fn open_touch_screen(width: Int, height: Int, address: Str = "/") -> BrowserTab {
-  tab = open_blank_tab()
-  tab.add_touch_screen()
-  tab.resize(width, height)
-  tab.visit(address)
-  wait(50ms)
-  tab
-}
-
-pub fn open_level(title: Str) -> BrowserTab {
-  tab = open_page()
-  tab.click("Levels")
-  tab.click(title)
-  tab
-}
-
-pub fn open_saved(title: Str, game: Game) -> BrowserTab {
-  tab = open_blank_tab()
-  tab.resize(1280, 800)
-  record = "\{\"{title}\":\{\"settings\":{json.encode(game.settings)}}}"
-  tab.store(:local, "sunlight", "\{\"last_played\":\"{title}\",\"records\":{record}}")
-  tab.visit("/")
-  wait(50ms)
-  tab
-}
-
-data Record { settings: List<Setting> }
-Record is Json
-data Progress { records: Map<Text, Record> }
-Progress is Json
-
-pub fn saved_settings(tab: BrowserTab, key: Str) -> List<Setting> {
-  progress = json.decode<Progress>(tab.stored(:local, "sunlight") else "")
-  progress.records.get(key)?.settings else panic("it isn't saved")
-}
-
-pub fn fresh(title: Str) -> Game {
-  level = levels.all.first_where(it => it.title == title) else panic("there's no such level")
-  Game(level.puzzle())
-}
-
-pub fn fresh_endless(code: Str) -> Game {
-  Game(maker.puzzle_of(Id.read(code) else panic("there's no such puzzle")))
-}
 
 pub fn point_to(tab: BrowserTab, pixel: Point) { tab.point_at(room(), pixel.x, pixel.y) }
 
@@ -172,4 +111,10 @@ pub fn copy_link(tab: BrowserTab) -> Text {
   tab.set_clipboard("")
   tab.click("Copy a link")
   code_in(tab.copied() else "")
+}
+
+// Aims the Studio's first shard into the frame, which makes the sample picture.
+pub fn aim_sample(tab: BrowserTab) {
+  tab.type("Tilt", "-680")
+  tab.type("Lean", "1880")
 }

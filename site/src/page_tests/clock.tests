@@ -1,3 +1,4 @@
+// Setting, running and winding the clock.
 import test_tabs { BrowserTab, becomes_true, wait }
 import ./helpers/opening { open_level, open_page }
 import ./helpers/player { Move, aim_sample, dials, drag, make, place }

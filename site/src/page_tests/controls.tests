@@ -1,3 +1,4 @@
+// The dials, the keys, the wheel, Undo, the help and the sound's switch.
 import test_tabs { BrowserTab, css, wait }
 import ./helpers/opening { open_level, open_page }
 import ./helpers/player { place, point_to }

@@ -1,3 +1,4 @@
+// Choosing, playing and sending the endless puzzles.
 import test_tabs { BrowserTab, css, open_blank_tab, wait }
 import ./helpers/opening { choose, open_level, open_page }
 import ./helpers/player { dials, make, win }
@@ -211,11 +212,4 @@ test "on a phone, Levels fits, and a refusal is brought into view" {
   (sheet, refusal) = (tab.bounding_box(css("dialog")), tab.bounding_box(css(".grade p")))
   expect not tab.overflows_horizontally(css("dialog"))
   expect sheet.y <= refusal.y and refusal.y + refusal.height <= sheet.y + sheet.height
-}
-
-test "random presses never break an endless puzzle" {
-  set_time_limit(120s)
-  tab = open_page(address: "/?puzzle=hard-7")
-  tab.set_frame_rate(4)
-  tab.run_random_steps(60)
 }

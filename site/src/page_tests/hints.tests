@@ -1,13 +1,39 @@
-// A hint lasts until its shard is in place or the puzzle is won.
-import test_tabs { BrowserTab, wait }
-import ./helpers/opening { open_page, open_saved }
-import ./helpers/player { win }
-import ./helpers/readouts { color_at, matches }
+// A hint outlines a shard's place, until the shard is there or the puzzle is won. Which of two
+// places it shows is in two_places.tests.
+import test_tabs { BrowserTab, css, wait }
+import ./helpers/opening { open_level, open_page, open_saved }
+import ./helpers/player { place, place_mornings, win }
+import ./helpers/readouts { color_at, matches, notices, time_shown }
 import ./helpers/samples { fresh, fresh_endless, hint_color }
 import ./helpers/saved { saved_text, store_text }
 import ../rules/game { Game, opening_time }
+import ../rules/space { point }
 
 with test_tabs
+
+test "a hint outlines the shard's place until it's there" {
+  tab = open_page()
+
+  // This is halfway along an edge of the kite.
+  edge = point(3.0, -7.5)
+  expect color_at(tab, edge) != hint_color
+  tab.click("Hint")
+  expect color_at(tab, edge) == hint_color
+  place(tab, fresh("Kite"), 0)
+  expect color_at(tab, edge) != hint_color and tab.is_disabled("Hint")
+}
+
+test "a hint passes over shards that are in place, and goes to the right picture's hour" {
+  (tab, game) = (open_level("Growing"), fresh("Growing"))
+  mornings = place_mornings(tab, game)
+  tab.click("Hint")
+  wait(1s)
+  expect time_shown(tab) == "13:00"
+  expect tab.count(css(".picker [aria-pressed=true]:not(.home)")) == 1
+
+  tab.click("Shard {mornings[0] + 1}, in place")
+  expect notices(tab) == ["Shard {mornings[0] + 1} is in place for the other picture."]
+}
 
 // This waits for the last shard's glint, which would be drawn over a hint.
 fn win_easy_1() -> (BrowserTab, Game) {

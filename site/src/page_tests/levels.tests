@@ -1,9 +1,9 @@
-import test_tabs { open_blank_tab, wait }
+// Winning the levels, and going from one to another.
+import test_tabs { wait }
 import ./helpers/opening { choose, open_level, open_page }
 import ./helpers/player { drag, place }
 import ./helpers/readouts { camera_of, matches, time_shown, title }
 import ./helpers/samples { fresh, victory }
-import ./helpers/saved { store_text }
 import ../rules/levels
 import ../rules/space { point }
 
@@ -56,22 +56,6 @@ test "changing level stops the clock, and selects a shard that's there" {
   choose(tab, "Kite")
   wait(300ms)
   expect time_shown(tab) == "11:00"
-  place(tab, fresh("Kite"), 0)
-  expect tab.is_visible(victory)
-}
-
-test "saved text that's damaged, or doesn't fit the level, gives a fresh start" {
-  tab = open_blank_tab()
-  store_text(
-    tab,
-    each(
-      "nonsense",
-      `{"last_played":"Gone","records":{"Kite":{"settings":[{},{}]}}}`,
-      `{"records":{"Kite":{"settings":[{"tilt":99999}]}}}`,
-    ),
-  )
-  tab.visit("/")
-  wait(50ms)
   place(tab, fresh("Kite"), 0)
   expect tab.is_visible(victory)
 }

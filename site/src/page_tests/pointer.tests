@@ -1,3 +1,4 @@
+// Dragging a patch, with the mouse or a finger.
 import test_tabs
 import ./helpers/opening { open_page, open_touch_screen }
 import ./helpers/player { drag, place }

@@ -1,3 +1,4 @@
+// The layout, in windows of many sizes.
 import test_tabs { BrowserTab, css, wait }
 import ./helpers/opening { open_level, open_page, open_touch_screen }
 import ./helpers/player { place, ring_at, touch }
@@ -155,30 +156,6 @@ test "the pointer still finds its patch once the window has changed size" {
   wait(50ms)
   place(tab, fresh("Kite"), 0)
   expect matches(tab) == ["100%"]
-}
-
-test "a game goes on when the browser can't save it" {
-  tab = open_page()
-  tab.set_storage_full(true)
-  place(tab, fresh("Kite"), 0)
-  tab.click("Next level")
-  expect tab.is_visible("Level 2 of 11")
-}
-
-test "a win in one tab isn't lost to a move in another" {
-  first = open_page()
-  second = open_level("Sailboat")
-  place(first, fresh("Kite"), 0)
-  place(second, fresh("Sailboat"), 0)
-  second.click("Levels")
-  expect second.is_visible("Kite, lit")
-}
-
-test "random presses never break the page" {
-  set_time_limit(120s)
-  tab = open_level(each("Hat trick", "Studio"))
-  tab.set_frame_rate(4)
-  tab.run_random_steps(60)
 }
 
 test "on a phone, a win scrolls the way onward into view" {

@@ -1,3 +1,4 @@
+// Sending a picture from the studio, and opening its link.
 import random
 import test_tabs { BrowserTab, css, wait }
 import ./helpers/opening { choose, open_level, open_page, open_saved }

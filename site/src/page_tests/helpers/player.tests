@@ -118,3 +118,11 @@ pub fn aim_sample(tab: BrowserTab) {
   tab.type("Tilt", "-680")
   tab.type("Lean", "1880")
 }
+
+// Places the shards of Growing's 11:00 picture, and returns their numbers.
+pub fn place_mornings(tab: BrowserTab, game: Game) -> List<Int> {
+  mornings =
+    List.filled_by(7, i => i).filter(i => game.home_of(i, sun.morning)?.time == sun.at(11, 0))
+  for shard in mornings { place(tab, game, shard) }
+  mornings
+}

@@ -1,45 +1,13 @@
-import test_tabs { BrowserTab, css, wait }
+// The line over the wall that explains anything puzzling.
+import test_tabs { wait }
 import ./helpers/opening { open_level, open_page }
-import ./helpers/player { drag, place, ring_at }
-import ./helpers/readouts { camera_of, color_at, matches, notices, time_shown }
-import ./helpers/samples { fresh, hint_color }
-import ../rules/game { Game }
+import ./helpers/player { drag, place_mornings, ring_at }
+import ./helpers/readouts { camera_of, matches, notices, time_shown }
+import ./helpers/samples { fresh }
 import ../rules/space { point }
 import ../rules/sun
 
 with test_tabs
-
-// Places the shards of the 11:00 picture, and returns their numbers.
-fn place_mornings(tab: BrowserTab, game: Game) -> List<Int> {
-  mornings =
-    List.filled_by(7, i => i).filter(i => game.home_of(i, sun.morning)?.time == sun.at(11, 0))
-  for shard in mornings { place(tab, game, shard) }
-  mornings
-}
-
-test "a hint outlines the shard's place until it's there" {
-  tab = open_page()
-
-  // This is halfway along an edge of the kite.
-  edge = point(3.0, -7.5)
-  expect color_at(tab, edge) != hint_color
-  tab.click("Hint")
-  expect color_at(tab, edge) == hint_color
-  place(tab, fresh("Kite"), 0)
-  expect color_at(tab, edge) != hint_color and tab.is_disabled("Hint")
-}
-
-test "a hint passes over shards that are in place, and goes to the right picture's hour" {
-  (tab, game) = (open_level("Growing"), fresh("Growing"))
-  mornings = place_mornings(tab, game)
-  tab.click("Hint")
-  wait(1s)
-  expect time_shown(tab) == "13:00"
-  expect tab.count(css(".picker [aria-pressed=true]:not(.home)")) == 1
-
-  tab.click("Shard {mornings[0] + 1}, in place")
-  expect notices(tab) == ["Shard {mornings[0] + 1} is in place for the other picture."]
-}
 
 test "at the wrong hour, a notice offers the way back" {
   tab = open_page()

@@ -38,6 +38,16 @@ test "the clock can be set, stopped, and wound back to the picture's hour" {
   expect time_shown(tab) == "11:00"
 }
 
+test "with reduced motion, the clock goes to an hour at once" {
+  tab = open_page()
+  tab.set_reduced_motion(true)
+  for button in ["Go to 11:00", "Hint"] {
+    tab.type("Time of day", "{sun.at(15, 0)}")
+    tab.click(button)
+    expect time_shown(tab) == "11:00"
+  }
+}
+
 test "picking up a shard while the clock is being wound takes it to the very hour" {
   tab = open_page()
   tab.type("Time of day", "{sun.at(15, 0)}")

@@ -101,6 +101,16 @@ test "Escape or Undo drops a drag, and the pointer then holds nothing" {
   expect readings(tab) == start and tab.is_disabled("Undo")
 }
 
+test "Escape drops a burst of keys, which leaves nothing for Undo" {
+  tab = open_page()
+  for _ in 0..2 { tab.press("e") }
+  expect readings(tab)[2] == "309°"
+  tab.press("escape")
+  expect readings(tab)[2] == "303°"
+  wait(500ms)
+  expect readings(tab)[2] == "303°" and tab.is_disabled("Undo")
+}
+
 test "choosing another shard in the middle of a drag leaves that one alone" {
   (tab, game) = (open_level("Sailboat"), fresh("Sailboat"))
   tab.click("Shard 2")

@@ -108,6 +108,18 @@ test "a hint ends with its shard in place or the puzzle won, however that comes,
   expect outlined(tab, game) == [1]
 }
 
+// The shard is in place only within that one press, so nothing that looks afterward would see it.
+test "a hint ends when Start over lets its shard settle, though that's then scattered" {
+  var game = fresh("Kite")
+  game.set(0, game.puzzle.solution[0].nudged(spin: 6))
+  tab = open_saved("Kite", game)
+  tab.click("Hint")
+  settles = each(false, true)
+  tab.press(if settles { "q" } else { "e" })
+  tab.click("Start over")
+  expect outlined(tab, game).is_empty() == settles
+}
+
 test "a hint stays through a move or an Undo that leaves its shard out of place" {
   (tab, game) = (open_page(), fresh("Kite"))
   tab.click("Hint")

@@ -1,15 +1,27 @@
 // Nothing that a player has made is lost to Undo, to leaving the page or to trouble with storage.
 import random
-import test_tabs { open_blank_tab, wait }
+import test_tabs { css, open_blank_tab, wait }
 import ./helpers/opening { open_level, open_page }
 import ./helpers/player { Move, dials, make, place }
-import ./helpers/readouts { readings, time_shown }
+import ./helpers/readouts { matches, readings, time_shown, title }
 import ./helpers/samples { fresh, victory }
 import ./helpers/saved { store_text }
 import ../rules/gift
 import ../rules/sun
 
 with test_tabs
+
+test "saved text brings back the mirrors, the wins and the sound's switch, but not a level's clock" {
+  tab = open_page(
+    saved: `{"last_played":"Kite","records":{"Kite":{"settings":[{"tilt":-1109,"lean":1019,"spin":253}],"time":50400,"is_won":true},"easy-1":{"settings":[],"is_won":true}},"is_muted":true}`
+  )
+  expect title(tab) == "Kite" and matches(tab) == ["100%"] and time_shown(tab) == "11:00"
+  expect tab.attribute("Sound", "aria-pressed") == "false"
+  tab.click("Levels")
+  expect tab.is_visible("1 of 11 lit") and tab.texts(css("#won-easy")) == ["1 of 999 won"]
+  tab.click("Easy")
+  expect title(tab) == "Easy 2"
+}
 
 test "saved text that's damaged, or doesn't fit the level, gives a fresh start" {
   tab = open_blank_tab()

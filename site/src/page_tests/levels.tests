@@ -1,11 +1,12 @@
 // Winning the levels, and going from one to another.
 import test_tabs { wait }
 import ./helpers/opening { choose, open_level, open_page }
-import ./helpers/player { drag, place }
-import ./helpers/readouts { camera_of, matches, time_shown, title }
+import ./helpers/player { drag, place, win }
+import ./helpers/readouts { camera_of, matches, selected, time_shown, title }
 import ./helpers/samples { fresh, victory }
 import ../rules/levels
 import ../rules/space { point }
+import ../rules/sun
 
 with test_tabs
 
@@ -38,6 +39,18 @@ test "a win leads to the next level, and is remembered after a reload" {
   expect tab.is_visible("1 of 11 lit")
   tab.click("Kite, lit")
   expect matches(tab) == ["100%"] and time_shown(tab) == "11:00"
+}
+
+test "the last level leads to the studio, where the key for a hint does nothing" {
+  set_time_limit(120s)
+  tab = open_level("Wings")
+  win(tab, fresh("Wings"))
+  tab.click("Make your own")
+  expect title(tab) == "Studio" and tab.address() == "/" and time_shown(tab) == "12:00"
+  tab.type("Time of day", "{sun.at(15, 0)}")
+  tab.press("h")
+  wait(1s)
+  expect time_shown(tab) == "15:00" and selected(tab) == "1"
 }
 
 test "a level stays lit in the list when its picture is pulled apart" {

@@ -28,6 +28,14 @@ test "a shard that's turned away from the wall says so, and can be dragged back"
   expect notices(tab).is_empty() and matches(tab) != ["0%"]
 }
 
+test "a notice about the hour comes before one about the light" {
+  tab = open_page()
+  tab.type("Tilt", "7000")
+  expect notices(tab) == ["Shard 1 misses the wall. Drag it up from the sill."]
+  tab.type("Time of day", "{sun.at(11, 5)}")
+  expect notices(tab) == ["The picture is due at 11:00."]
+}
+
 test "aiming low in Cat catches another shard, as its note says, and a notice says which" {
   (tab, game) = (open_level("Cat"), fresh("Cat"))
   lens = camera_of(tab)

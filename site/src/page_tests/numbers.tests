@@ -1,7 +1,7 @@
 // These read the patches' numbers back from the canvas.
 import test_tabs { BrowserTab, wait }
 import ./helpers/opening { choose, open_level, open_saved, open_touch_screen }
-import ./helpers/player { click_at, dials, drag, place, ring_at }
+import ./helpers/player { click_at, dials, drag, place, point_to, ring_at }
 import ./helpers/readouts { camera_of, pixel_color, room, selected }
 import ./helpers/samples { fresh, fresh_studio, knob_color }
 import ../grip { sill_number_of }
@@ -58,6 +58,23 @@ test "a drag that starts on a number aims that shard" {
   after = dials(tab)
   expect after[0] == before[0] and after[2] == before[2] and after[1] != before[1]
   expect after[1].ends_with(" {game.settings[1].spin}°")
+}
+
+test "a press on a number that moves by 2 pixels only selects its shard, and N goes on from there" {
+  (tab, game) = (open_level("Sailboat"), fresh("Sailboat"))
+  before = dials(tab)
+  start = middle_of(tab, game, 1, sun.at(10, 30))
+  point_to(tab, start)
+  tab.pointer_down()
+  point_to(tab, start + point(2.0, 0.0))
+  tab.pointer_up()
+  expect selected(tab) == "2" and tab.is_disabled("Undo")
+  for next in ["3", "1"] {
+    tab.press("n")
+    expect selected(tab) == next
+  }
+
+  expect dials(tab) == before
 }
 
 test "a drag from Hat trick's 8 aims shard 8, though it's on the smaller patch of shard 7" {

@@ -2,9 +2,11 @@
 import random
 import test_tabs { BrowserTab, css, wait }
 import ./helpers/opening { choose, open_level, open_page, open_saved }
-import ./helpers/player { copy_link, drag, place, ring_at }
+import ./helpers/player { aim_sample, copy_link, drag, place, ring_at }
 import ./helpers/readouts { camera_of, is_lit, matches, time_shown, title }
-import ./helpers/samples { damaged, fresh_sent, fresh_studio, only_shard_4, read_gift }
+import ./helpers/samples {
+  damaged, fresh_sent, fresh_studio, only_shard_4, read_gift, sample_at_noon,
+}
 import ../rules/brightness
 import ../rules/light
 import ../rules/space { Point, point }
@@ -100,6 +102,23 @@ test "Back goes from trying a picture to the studio, at the hour when it was mad
   expect title(tab) == "A gift of light" and tab.is_visible("Picture at 12:20")
   tab.back()
   expect title(tab) == "Studio" and time_shown(tab) == "12:20" and tab.value("Spin") == "5"
+}
+
+test "Back and Forward step through an endless puzzle, the studio and a picture that's tried" {
+  tab = open_level("Hard")
+  choose(tab, "Studio")
+  aim_sample(tab)
+  tab.click("Try it")
+  expect tab.address() == "/?picture={sample_at_noon}"
+  for expected in ["Studio", "Hard 1"] {
+    tab.back()
+    expect title(tab) == expected
+  }
+
+  for expected in ["Studio", "A gift of light"] {
+    tab.forward()
+    expect title(tab) == expected
+  }
 }
 
 test "a gift keeps its mirrors over a reload, and isn't reopened once it's been left" {

@@ -1,6 +1,6 @@
 // The picture that's in the studio stays the one that its maker meant.
 import random
-import test_tabs { BrowserTab, css, wait }
+import test_tabs { BrowserTab, becomes_true, css, wait }
 import ./helpers/opening { choose, open_level, open_page }
 import ./helpers/player { Move, aim_sample, code_in, copy_link, dials, make }
 import ./helpers/readouts { readings, time_shown }
@@ -81,6 +81,18 @@ test "copying a link stops the clock, at the very second that a reload comes bac
   expect copy_link(tab) == code
   tab.reload()
   expect copy_link(tab) == code
+}
+
+test "a running clock goes round through the morning, and stops at the saved hour" {
+  set_time_limit(120s)
+  tab = set_up()
+  tab.set_frame_rate(10)
+  _ = copy_link(tab)
+  tab.type("Time of day", "{sun.at(15, 50)}")
+  tab.click("Let the clock run")
+  expect becomes_true(5s, () => time_shown(tab).starts_with("8:"))
+  expect becomes_true(20s, () => tab.is_visible("Let the clock run"))
+  expect time_shown(tab) == "12:20" and copy_link(tab) == sample_at_12_20
 }
 
 // What a maker may have done last, before asking for a link.

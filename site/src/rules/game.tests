@@ -1,3 +1,6 @@
+import fnv
+import ./endless/id { Grade, Id }
+import ./endless/maker
 import ./gift { Gift }
 import ./levels
 import ./mirror { Shard }
@@ -17,6 +20,21 @@ test "every level starts far from solved, with each patch whole and off to one s
     expect patch.whole.center().x.abs().is_near(if number == 0 { 28.0 } else { 39.0 }, 0.1)
       and (patch.whole.center().y - 3.0).abs() < 16.0
   }
+}
+
+// Saved mirrors are compared with these to tell whether the studio has a picture to lose.
+test "each puzzle starts as it always has" {
+  sent = Gift.read("43200_x_x_-1258.900.120_-900.0.30_x_x_x") else panic("the code is damaged")
+  others = [gift.studio(), sent.puzzle(gift.studio().shards)]
+    + Grade.all.map(grade => maker.puzzle_of(Id { grade, number: 1 }))
+  var hash: u64 = 0
+  for game in List.filled_by(levels.all.size, level) + others.map(puzzle => Game(puzzle)) {
+    for it in game.settings {
+      hash = fnv.hash_64("{it.tilt}.{it.lean}.{it.spin};".bytes, earlier: hash)
+    }
+  }
+
+  expect hash.hex(16) == "a341f54459936976"
 }
 
 test "a sent puzzle of one shard starts beside the frame, and not where Kite does" {

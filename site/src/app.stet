@@ -26,14 +26,14 @@ claim never uses Game.restore except [
   panel.ShardControls,
 ]
 
-claim never uses Game.new except [play.resume, panel.ShardControls]
+claim never uses Game.new except [play.resume]
 
 // A picture of the player's own is scattered only once they've agreed.
 claim before play.scatter() {
   dialog.confirm returned true or play.has_own_picture returned false
 }
 
-claim never uses Game.new except [play.resume, play.scatter]
+claim never uses play.scatter except [panel.ShardControls]
 
 // Nor is it replaced by a sent picture until they have, and only the button after a win does that.
 claim before play.start_from(reply) {

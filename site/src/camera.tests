@@ -1,6 +1,5 @@
 import ./grip
 import ./rules/brightness
-import ./rules/game { Game }
 import ./rules/levels
 import ./rules/space { vector }
 
@@ -18,7 +17,7 @@ test "the frame and the whole sill are in view on any screen, one above the othe
 
 test "Kite's patch and knob start on the canvas, whatever its shape" (w: u8, h: u8) {
   camera = Camera(200.0 + F64(w) * 12.0, 200.0 + F64(h) * 8.0)
-  (kite, time) = (Game(levels.all[0].puzzle()), levels.all[0].drawings[0].time)
+  (kite, time) = (levels.all[0].game(), levels.all[0].drawings[0].time)
   patch = kite.patches(time)[0] else panic("the shard throws nothing")
   ring = grip.ring_of(kite.mirrors()[0], time) else panic("there's no ring")
   for (spot, margin) in patch.whole.corners.map(it => (it, 1.0)) + [(ring.knob, 14.0)] {

@@ -64,7 +64,7 @@ pub live nearest = @game.puzzle.picture_near(clock.time)
 pub fn last_played() -> Place { Place.of_key(saves.last_played) else :level(0) }
 
 fn resume(chosen: Place) -> Game {
-  var resumed = Game(chosen.puzzle() catch _ { panic("a gift is checked before it's opened") })
+  var resumed = chosen.game() catch _ { panic("a gift is checked before it's opened") }
   resumed.restore(saves.settings_of(chosen.key()))
   resumed
 }
@@ -224,7 +224,7 @@ pub fn has_own_picture() -> Bool { @place == :studio and not @game.is_at_start()
 // This is one step, which Undo takes back.
 pub fn scatter() {
   before = version(@game.settings)
-  @game = Game(@game.puzzle)
+  @game.restore(copy @game.start)
   clock.set(game.opening_time(@game.puzzle))
   save()
   if version(@game.settings) != before { @history.record(before) }

@@ -3,7 +3,10 @@ import test_tabs { BrowserTab, css, wait }
 import ./helpers/opening { open_level, open_page }
 import ./helpers/player { aim_sample, code_in, copy_link, dials, drag, place, ring_at, win }
 import ./helpers/readouts { camera_of, has_patch, matches, readings, selected, time_shown, title }
-import ./helpers/samples { fresh, fresh_endless, fresh_sent, fresh_studio, only_shard_4, read_gift, sample_at_noon, three_shards, victory }
+import ./helpers/samples {
+  fresh, fresh_endless, fresh_sent, fresh_studio, only_shard_4, read_gift, sample_at_noon,
+  three_shards, victory,
+}
 import ./helpers/saved { saved_settings, saved_text }
 import ../rules/brightness
 import ../rules/game { Game }

@@ -43,7 +43,7 @@ test "a win in one tab isn't lost to a move in another" {
 test "moves that are shared between two tabs come to the same as they would in one" {
   set_time_limit(120s)
   number = each(0..places.size)
-  (chosen, puzzle) = (places[number], places[number].puzzle())
+  (chosen, puzzle) = (places[number], places[number].game().puzzle)
   (pair, alone) = ([open_place(chosen), open_place(chosen)], open_place(chosen, browser: "alone"))
   var rng = random.new(number)
   for _ in 0..10 {

@@ -4,7 +4,7 @@ import random
 import ./light
 import ./mirror { Face, Setting, Shard, Spin }
 import ./polygon { Polygon }
-import ./puzzle { Puzzle, Request, usual_spread }
+import ./puzzle { Puzzle, Request }
 import ./sill
 import ./space { Point, Vector, point, vector }
 import ./sun { Time }
@@ -23,7 +23,7 @@ const max_tries = 2000
 
 // Deals the shapes to the stands at random until a seating works. The seed is fixed, so a level is
 // the same each time.
-pub fn puzzle_of(drawings: [Drawing], spread: F64 = usual_spread) -> Puzzle {
+pub fn puzzle_of(drawings: [Drawing]) -> Puzzle {
   var parts = drawings.flat_map(it => it.shapes.map(shape => (read_shape(shape), it.time)))
   requests = drawings.map(it => Request { name: it.name, time: it.time })
   var rng = random.new(parts.size)
@@ -35,7 +35,7 @@ pub fn puzzle_of(drawings: [Drawing], spread: F64 = usual_spread) -> Puzzle {
 
     shards = cuts.map(it => it.0)
     if not has_room(shards) { continue }
-    puzzle = Puzzle(shards, cuts.map(it => it.1), requests, spread: spread) catch _ { continue }
+    puzzle = Puzzle(shards, cuts.map(it => it.1), requests) catch _ { continue }
     if not has_stray_light(puzzle, drawings) { return puzzle }
   }
 

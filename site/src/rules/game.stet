@@ -9,33 +9,46 @@ import ./sun { Time }
 // A shard settles into its place once each corner of its patch is this many centimeters from it.
 pub const settling_gap = 2.6
 
-pub type Game { pub readonly puzzle: Puzzle, pub readonly settings: List<Setting> }
+// How many centimeters from the frame's middle the patches start, which puts them beside it.
+pub const usual_spread = 39.0
+
+// A shard starts at least this many degrees from the spin at which it fits, either way round.
+const least_turn = 50
+
+// Each shard is turned this much further than the one before, so that no one turn rights them all.
+const turn_step = 97
+
+// `start` is how the mirrors are set before the first move.
+pub type Game {
+  pub readonly puzzle: Puzzle,
+  pub readonly start: List<Setting>,
+  pub readonly settings: List<Setting>,
+}
   claim @settings.size == @puzzle.shards.size
 
-pub fn Game.new(take puzzle: Puzzle) -> Game {
-  settings = List.filled_by(puzzle.shards.size, i => scattered(puzzle, i))
-  Game { puzzle, settings }
+pub fn Game.new(take puzzle: Puzzle, spread: F64 = usual_spread) -> Game {
+  start = List.filled_by(puzzle.shards.size, i => scattered(puzzle, i, spread))
+  Game { puzzle, start, settings: start }
 }
 
 // The patches start on either side of the frame, each spun well away from where it fits.
-fn scattered(puzzle: Puzzle, index: Int) -> Setting {
+fn scattered(puzzle: Puzzle, index: Int, spread: F64) -> Setting {
   on_left = (puzzle.shards.size + 1) / 2
   (side, row) = if index < on_left { (-1.0, index) } else { (1.0, puzzle.shards.size - 1 - index) }
-  spot =
-    point(side * puzzle.spread, 3.0 + (F64(on_left - 1) / 2.0 - F64(row)) * 40.0 / F64(on_left))
-  spin = puzzle.solution[index].nudged(spin: 50 + index * 97 % 260).spin
+  spot = point(side * spread, 3.0 + (F64(on_left - 1) / 2.0 - F64(row)) * 40.0 / F64(on_left))
+  turn = least_turn + (index * turn_step) % (360 - 2 * least_turn)
+  spin = puzzle.solution[index].nudged(spin: turn).spin
   mirror.aim(puzzle.shards[index].pivot, sun.ray(opening_time(puzzle)), spot, spin)
 }
 
-pub fn Game.is_at_start(self) -> Bool {
-  @settings == List.filled_by(@settings.size, i => scattered(@puzzle, i))
-}
+pub fn Game.is_at_start(self) -> Bool { @settings == @start }
 
 pub fn opening_time(puzzle: Puzzle) -> Time { puzzle.pictures.first()?.time else sun.noon }
 
 pub fn Game.set(edit self, index: Int, setting: Setting) {
   require 0 <= index < @settings.size
   claim @settings[index] == setting and identical(@puzzle, old @puzzle)
+  claim @start == old @start
   claim every i, before in old @settings { i == index or @settings[i] == before }
 
   @settings[index] = setting
@@ -124,6 +137,7 @@ pub fn Game.gap_of(self, index: Int, time: Time) -> F64 {
 pub fn Game.settle(edit self, index: Int, time: Time) -> Bool {
   require 0 <= index < @settings.size
   claim result == (old @gap_of(index, time) <= settling_gap) and identical(@puzzle, old @puzzle)
+  claim @start == old @start
   claim @settings[index] == if result { @puzzle.solution[index] } else { old @settings[index] }
   claim every i, before in old @settings { i == index or @settings[i] == before }
 

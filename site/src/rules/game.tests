@@ -8,7 +8,7 @@ import ./polygon
 import ./puzzle { Request }
 import ./sill
 
-fn level(number: Int) -> Game { Game(levels.all[number].puzzle()) }
+fn level(number: Int) -> Game { levels.all[number].game() }
 
 test "every level starts far from solved, with each patch whole and off to one side" {
   number = each(0..levels.all.size)

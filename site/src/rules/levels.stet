@@ -1,12 +1,12 @@
 // The levels, in the order that they're played. The frame runs from -30,-24 to 30,24.
 import ./cutting { Drawing }
-import ./puzzle { Puzzle, usual_spread }
+import ./game { Game, usual_spread }
 import ./sun
 
 // Progress is saved under a level's title.
 pub data Level { title: Text, note: Text, drawings: List<Drawing>, spread: F64 = usual_spread }
 
-pub fn Level.puzzle(self) -> Puzzle { cutting.puzzle_of(@drawings, spread: @spread) }
+pub fn Level.game(self) -> Game { Game(cutting.puzzle_of(@drawings), spread: @spread) }
 
 pub const all: List<Level> = [
   Level {

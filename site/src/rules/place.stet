@@ -1,9 +1,9 @@
 // The things that can be on the sill, and what the page calls each.
 import ./endless/id { Grade, Id }
 import ./endless/maker
+import ./game { Game }
 import ./gift { Gift }
 import ./levels
-import ./puzzle { Puzzle }
 
 pub type Place = level(number: Int) | endless(Id) | studio | sent(Gift)
 
@@ -23,13 +23,13 @@ pub fn Place.of_key(key: Str) -> Place? {
   :level(try levels.all.find_where(level => level.title == key))
 }
 
-// This fails only for a gift.
-pub fn Place.puzzle(self) -> Puzzle {
+// Its game, before any move. This fails only for a gift.
+pub fn Place.game(self) -> Game {
   match self {
-    :level(number) => levels.all[number].puzzle()
-    :endless(id) => maker.puzzle_of(id)
-    :studio => gift.studio()
-    :sent(present) => present.puzzle(gift.studio().shards)
+    :level(number) => levels.all[number].game()
+    :endless(id) => Game(maker.puzzle_of(id))
+    :studio => Game(gift.studio())
+    :sent(present) => Game(present.puzzle(gift.studio().shards))
   }
 }
 

@@ -10,9 +10,6 @@ pub data Request { name: Text, time: Time }
 
 pub data Picture { name: Text, time: Time, target: List<Size> }
 
-// How many centimeters from the frame's middle the patches start, which puts them beside it.
-pub const usual_spread = 39.0
-
 // Why some settings can't be made into a puzzle.
 pub type Flaw = blocked | dark
 
@@ -21,7 +18,6 @@ pub type Puzzle {
   pub readonly shards: List<Shard>,
   pub readonly solution: List<Setting>,
   pub readonly pictures: List<Picture>,
-  pub readonly spread: F64,
 }
   claim @solution.size == @shards.size
   // Each target is what the solution throws at that hour, and it isn't blank.
@@ -36,12 +32,7 @@ pub type Puzzle {
     }
   }
 
-pub fn Puzzle.new(
-  shards: [Shard],
-  solution: [Setting],
-  requests: [Request],
-  spread: F64 = usual_spread,
-) -> Puzzle {
+pub fn Puzzle.new(shards: [Shard], solution: [Setting], requests: [Request]) -> Puzzle {
   require solution.size == shards.size
 
   // It's the puzzle that was asked for, and it's refused only for a flaw that it has.
@@ -74,7 +65,7 @@ pub fn Puzzle.new(
     pictures.push(Picture { name: request.name, time: request.time, target })
   }
 
-  Puzzle { shards, solution, pictures, spread }
+  Puzzle { shards, solution, pictures }
 }
 
 // The brightness of each spot in the frame.

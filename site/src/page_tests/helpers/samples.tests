@@ -8,7 +8,7 @@ import ../../rules/space { point }
 
 pub fn fresh(title: Str) -> Game {
   level = levels.all.first_where(it => it.title == title) else panic("there's no such level")
-  Game(level.puzzle())
+  level.game()
 }
 
 pub fn solved(title: Str) -> Game {

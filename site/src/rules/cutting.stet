@@ -1,6 +1,6 @@
 // Cuts glass to suit a drawing. Each shape is traced back along its beam onto a mirror, and that
 // becomes the shard's outline. From there on only the outline is used, and never the drawing.
-import random
+import random { Rng }
 import ./light
 import ./mirror { Face, Setting, Shard, Spin }
 import ./polygon { Polygon }
@@ -21,25 +21,31 @@ fn read_point(pair: Str) -> Point {
 
 const max_tries = 2000
 
-// Deals the shapes to the stands at random until a seating works. The seed is fixed, so a level is
-// the same each time.
+// Tries seatings until one works. The seed is fixed, so a level is the same each time.
 pub fn puzzle_of(drawings: [Drawing]) -> Puzzle {
   var parts = drawings.flat_map(it => it.shapes.map(shape => (read_shape(shape), it.time)))
   requests = drawings.map(it => Request { name: it.name, time: it.time })
   var rng = random.new(parts.size)
   for _ in 0..max_tries {
-    rng.shuffle(edit parts)
-    cuts = List.filled_by(parts.size, seat => {
-      cut(parts[seat].0, parts[seat].1, sill.pivot(seat, parts.size), rng.below(360))
-    })
-
-    shards = cuts.map(it => it.0)
-    if not has_room(shards) { continue }
-    puzzle = Puzzle(shards, cuts.map(it => it.1), requests) catch _ { continue }
+    puzzle = try_seating(edit rng, edit parts, requests) else continue
     if not has_stray_light(puzzle, drawings) { return puzzle }
   }
 
   panic("these drawings can't be seated on the sill")
+}
+
+// Deals the shapes to the stands at random, and cuts glass that throws each at its hour. It's none
+// if the shards have no room, or don't make a puzzle. Every level, link and endless emblem depends on
+// these draws, and on each try's shuffling what the last one left.
+pub fn try_seating(edit rng: Rng, edit parts: [(Polygon, Time)], requests: [Request]) -> Puzzle? {
+  rng.shuffle(edit parts)
+  cuts = List.filled_by(parts.size, seat => {
+    cut(parts[seat].0, parts[seat].1, sill.pivot(seat, parts.size), rng.below(360))
+  })
+
+  shards = cuts.map(it => it.0)
+  if not has_room(shards) { return none }
+  Puzzle(shards, cuts.map(it => it.1), requests) catch _ { return none }
 }
 
 // Whether the shards stay clear of each other, however they're turned.

@@ -7,7 +7,6 @@ import ./motifs { Motif }
 import ../cutting
 import ../polygon { Polygon }
 import ../puzzle { Puzzle, Request }
-import ../sill
 import ../space { point }
 import ../sun { Time }
 
@@ -15,19 +14,12 @@ import ../sun { Time }
 const max_seatings = 12
 
 pub fn propose(edit rng: Rng, motif: Motif, count: Int, time: Time) -> Puzzle? {
-  var shapes = draw(edit rng, motif, count)
+  shapes = draw(edit rng, motif, count)
   if not (shapes.all(fairness.is_inside) and fairness.are_joined(shapes)) { return none }
+  var parts = shapes.map(shape => (shape, time))
+  requests = [Request { name: motif.name, time }]
   for _ in 0..max_seatings {
-    rng.shuffle(edit shapes)
-    cuts = List.filled_by(count, seat => {
-      cutting.cut(shapes[seat], time, sill.pivot(seat, count), rng.below(360))
-    })
-
-    shards = cuts.map(it => it.0)
-    if not cutting.has_room(shards) { continue }
-    return Puzzle(shards, cuts.map(it => it.1), [Request { name: motif.name, time }]) catch _ {
-      continue
-    }
+    if cutting.try_seating(edit rng, edit parts, requests) is some(puzzle) { return puzzle }
   }
 
   none

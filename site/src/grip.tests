@@ -1,4 +1,5 @@
 import ./rules/cutting
+import ./rules/game { aim }
 import ./rules/gift
 import ./rules/levels
 
@@ -97,9 +98,9 @@ test "a press on a number or the knob takes the one that's drawn on top" (
   on_sill = game.mirrors().map(glass => middle_of_number(sill_number_of(view, glass)))
   ringed = Int(w) % on_sill.size
   near = on_sill[Int(h) % on_sill.size] + point(F64(x), F64(y)) / 6.0
-  game.aim(ringed, view.to_wall(near), sun.noon)
+  aim(edit game, ringed, view.to_wall(near), sun.noon)
   if ring_of(game.mirrors()[ringed], sun.noon) is some(ring) {
-    game.aim(ringed, view.to_wall(near) + ring.center - ring.knob, sun.noon)
+    aim(edit game, ringed, view.to_wall(near) + ring.center - ring.knob, sun.noon)
   }
 
   (tagged, on_wall) =

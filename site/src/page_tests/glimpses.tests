@@ -3,7 +3,7 @@ import test_tabs { css, wait }
 import ./helpers/opening { choose, open_level, open_saved }
 import ./helpers/readouts { glimpse, glimpse_color }
 import ./helpers/samples { fresh, light_colors }
-import ../rules/game { Game }
+import ../rules/game { Game, aim }
 import ../rules/mirror { Setting }
 import ../rules/space { Point, point }
 import ../rules/sun { Time }
@@ -47,7 +47,7 @@ test "each small view has the light that rays find at its hour, whatever the clo
   set_time_limit(120s)
   var game = fresh("Wings")
   for shard in 0..8 {
-    game.aim(shard, point(F64(shard) * 4.0 - 14.0, 5.0), sun.at(11 + shard % 2 * 2, 0))
+    aim(edit game, shard, point(F64(shard) * 4.0 - 14.0, 5.0), sun.at(11 + shard % 2 * 2, 0))
   }
 
   tab = open_saved("Wings", game)
@@ -69,7 +69,7 @@ test "each small view has the light that rays find at its hour, whatever the clo
 test "the part of a patch that's blocked is dark in a small view" {
   var game = fresh("Wings")
   (time, middle) = (sun.at(13, 0), point(-22.0, -17.0))
-  game.aim(6, middle, time)
+  aim(edit game, 6, middle, time)
   game.set(5, Setting { tilt: -7000 })
   patch = game.patches(time)[6] else panic("the shard throws nothing")
   tab = open_saved("Wings", game)

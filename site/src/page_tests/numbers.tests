@@ -6,7 +6,7 @@ import ./helpers/readouts { camera_of, pixel_color, room, selected }
 import ./helpers/samples { fresh, fresh_studio, knob_color }
 import ../grip { sill_number_of }
 import ../rules/brightness
-import ../rules/game { Game, opening_time }
+import ../rules/game { Game, aim, opening_time }
 import ../rules/mirror { Setting }
 import ../rules/space { Point, point }
 import ../rules/sun { Time }
@@ -128,7 +128,7 @@ test "a win takes the number off a patch that isn't quite in place" {
   game.restore(copy game.puzzle.solution)
   game.set(0, game.settings[0].nudged(tilt: 1))
   expect numbered(open_saved("Sailboat", game), game, sun.at(10, 30)).is_empty()
-  game.aim(1, point(-39.0, 3.0), sun.at(10, 30))
+  aim(edit game, 1, point(-39.0, 3.0), sun.at(10, 30))
   expect numbered(open_saved("Sailboat", game), game, sun.at(10, 30)) == [1, 2]
 }
 
@@ -160,7 +160,7 @@ test "in the studio, a patch in the frame has a number only while it's blocked" 
 test "a patch that's sunk behind the desk has no number" {
   var game = fresh("Kite")
   height = each(-32.0, -44.0)
-  game.aim(0, point(0.0, height), sun.at(11, 0))
+  aim(edit game, 0, point(0.0, height), sun.at(11, 0))
   expect numbered(open_saved("Kite", game), game, sun.at(11, 0)).size
     == if height > -36.0 { 1 } else { 0 }
 }
@@ -169,7 +169,7 @@ test "a number lies under the knob" {
   var game = fresh("Sailboat")
   time = sun.at(10, 30)
   knob = ring_at(game, 0, game.settings[0], time).knob
-  game.aim(1, knob, time)
+  aim(edit game, 1, knob, time)
   tab = open_saved("Sailboat", game)
   middle = middle_of(tab, game, 1, time)
   expect (middle - camera_of(tab).from_wall(knob)).length() < 2.0
@@ -181,7 +181,7 @@ test "a number lies under the knob" {
 test "in a pile, the number on top is that of the patch that a press takes" {
   var game = fresh("Sailboat")
   time = sun.at(10, 30)
-  for shard in 0..3 { game.aim(shard, point(0.0, 10.0), time) }
+  for shard in 0..3 { aim(edit game, shard, point(0.0, 10.0), time) }
   tab = open_saved("Sailboat", game)
   click_at(tab, camera_of(tab).from_wall(point(0.0, 10.0)))
   taken = selected(tab).to_int() else panic("no shard")

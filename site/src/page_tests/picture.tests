@@ -4,7 +4,7 @@ import ./helpers/opening { open_saved }
 import ./helpers/player { ring_at }
 import ./helpers/readouts { color_at, is_lit, matches }
 import ./helpers/samples { fresh, light_colors, solved }
-import ../rules/game { Game }
+import ../rules/game { Game, aim }
 import ../rules/space { Point, heading, point }
 import ../rules/sun { Time }
 import ../rules/tracer
@@ -42,7 +42,7 @@ test "each number of patches has its own color, up to a full sill" {
   var game = fresh("Wings")
   middle = point(0.0, 10.0)
   for shard in 0..8 {
-    game.aim(shard, middle + heading(F64(shard) * 45.0) * 3.0, sun.noon)
+    aim(edit game, shard, middle + heading(F64(shard) * 45.0) * 3.0, sun.noon)
   }
 
   tab = open_saved("Wings", game)
@@ -78,7 +78,7 @@ test "the match is the share of the picture that's lit" {
   var game = solved("Sailboat")
   shard = each(0..3)
   is_jib = (game.home_of(shard, sun.morning)?.patch.whole.area() else 0.0) < 200.0
-  game.aim(shard, point(0.0, 60.0), sun.at(10, 30))
+  aim(edit game, shard, point(0.0, 60.0), sun.at(10, 30))
   expect matches(open_saved("Sailboat", game)) == [if is_jib { "74%" } else { "62%" }]
 }
 
@@ -86,7 +86,7 @@ test "each of two pictures has its own match, and its own target at its own hour
   var game = solved("Hat trick")
   for shard in 0..game.settings.size {
     if game.home_of(shard, sun.morning)?.time == sun.at(12, 30) {
-      game.aim(shard, point(0.0, 70.0), sun.at(12, 30))
+      aim(edit game, shard, point(0.0, 70.0), sun.at(12, 30))
     }
   }
 
@@ -104,7 +104,7 @@ test "each of two pictures has its own match, and its own target at its own hour
 test "the part of a patch that another shard blocks is dark" {
   var game = solved("Cat")
   time = sun.at(13, 30)
-  game.aim(6, point(-25.0, -22.0), time)
+  aim(edit game, 6, point(-25.0, -22.0), time)
   patch = game.patches(time)[6] else panic("the shard throws nothing")
   tab = open_saved("Cat", game)
   var dark_spots = 0

@@ -8,6 +8,7 @@ import ./helpers/samples {
   damaged, fresh_sent, fresh_studio, only_shard_4, read_gift, sample_at_noon,
 }
 import ../rules/brightness
+import ../rules/game { aim }
 import ../rules/light
 import ../rules/space { Point, point }
 import ../rules/sun
@@ -81,7 +82,7 @@ test "each shard that lights the frame is either sent or named, and no other is"
   for shard in 0..7 {
     // The first is in the frame, and the rest are about its edge.
     edge = point(F64(rng.below(3) - 1) * 30.0, 24.0) + point(rng.float(), rng.float()) * 16.0 - 4.0
-    sill.aim(shard, if shard == 0 { point(0.0, 10.0) } else { edge }, sun.noon)
+    aim(edit sill, shard, if shard == 0 { point(0.0, 10.0) } else { edge }, sun.noon)
   }
 
   tab = open_saved("Studio", sill)

@@ -6,7 +6,7 @@ import ./helpers/readouts { camera_of, has_patch, pixel_color, selected }
 import ./helpers/samples { fresh, fresh_endless, fresh_studio }
 import ./helpers/saved { saved_settings }
 import ../grip { sill_number_of }
-import ../rules/game { Game, opening_time }
+import ../rules/game { Game, aim, opening_time }
 import ../rules/space { Point, point }
 
 with test_tabs
@@ -56,10 +56,10 @@ test "a knob that lies over a number on the sill is taken first, but only while 
   time = opening_time(game.puzzle)
   blank = open_page()
   spot = camera_of(blank).to_wall(number_under(blank, game, 1))
-  game.aim(0, spot, time)
+  aim(edit game, 0, spot, time)
   for _ in 0..5 {
     ring = ring_at(game, 0, game.settings[0], time)
-    game.aim(0, spot + ring.center - ring.knob, time)
+    aim(edit game, 0, spot + ring.center - ring.knob, time)
   }
 
   tab = open_saved("Sailboat", game)

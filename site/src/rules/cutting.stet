@@ -35,8 +35,8 @@ pub fn puzzle_of(drawings: [Drawing]) -> Puzzle {
 }
 
 // Deals the shapes to the stands at random, and cuts glass that throws each at its hour. It's none
-// if the shards have no room, or don't make a puzzle. Every level, link and endless emblem depends on
-// these draws, and on each try's shuffling what the last one left.
+// if the shards have no room, or don't make a puzzle. Every level, link and endless emblem depends
+// on these draws, and on each try's shuffling what the last one left.
 pub fn try_seating(edit rng: Rng, edit parts: [(Polygon, Time)], requests: [Request]) -> Puzzle? {
   rng.shuffle(edit parts)
   cuts = List.filled_by(parts.size, seat => {

@@ -59,11 +59,6 @@ pub fn Game.restore(edit self, settings: [Setting]) {
   if settings.size == @settings.size { @settings = settings }
 }
 
-// Tilts a shard so that the light from its pivot falls on `spot` at that time.
-pub fn Game.aim(edit self, index: Int, spot: Point, time: Time) {
-  @set(index, mirror.aim(@puzzle.shards[index].pivot, sun.ray(time), spot, @settings[index].spin))
-}
-
 pub fn Game.patches(self, time: Time) -> List<Patch?> {
   light.cast(@puzzle.shards, @settings, time)
 }

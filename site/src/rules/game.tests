@@ -8,6 +8,13 @@ import ./polygon
 import ./puzzle { Request }
 import ./sill
 
+// Tilts a shard so that the light from its pivot falls on `spot` at that time. Tests in other files
+// use this too.
+pub fn aim(edit game: Game, index: Int, spot: Point, time: Time) {
+  pivot = game.puzzle.shards[index].pivot
+  game.set(index, mirror.aim(pivot, sun.ray(time), spot, game.settings[index].spin))
+}
+
 fn level(number: Int) -> Game { levels.all[number].game() }
 
 test "every level starts far from solved, with each patch whole and off to one side" {
@@ -53,7 +60,7 @@ test "Kite can't be won from its start by a spin alone, or by an aim alone" {
 
   game.restore(start.settings)
   for i in 0..441 {
-    game.aim(0, point(F64(i % 21 - 10), F64(i / 21 - 8)), time)
+    aim(edit game, 0, point(F64(i % 21 - 10), F64(i / 21 - 8)), time)
     expect not game.settle(0, sun.morning) and not is_won(game.matches())
   }
 }
@@ -64,7 +71,7 @@ test "every level is won by aiming and spinning each shard roughly, and not befo
     expect not is_won(game.matches())
     home = game.home_of(i, sun.morning) else panic("a shard is in no picture")
     game.set(i, game.puzzle.solution[i].nudged(spin: 3))
-    game.aim(i, home.patch.whole.center() + point(0.5, -0.5), home.time)
+    aim(edit game, i, home.patch.whole.center() + point(0.5, -0.5), home.time)
     expect not game.is_home(i) and game.settle(i, sun.morning) and game.is_home(i)
   }
 
@@ -77,7 +84,7 @@ test "a patch doesn't settle from 3 centimeters away, or when it's turned the wr
   game.set(0, game.puzzle.solution[0].nudged(spin: 180))
   expect not game.settle(0, sun.morning)
   game.set(0, game.puzzle.solution[0])
-  game.aim(0, home.patch.whole.center() + point(3.0, 0.0), home.time)
+  aim(edit game, 0, home.patch.whole.center() + point(3.0, 0.0), home.time)
   expect not game.settle(0, sun.morning)
 }
 

@@ -1,4 +1,5 @@
 import random
+import ./game { aim }
 import ./space { point }
 
 test "a code reads back as the gift that it came from" (time: Time, settings: [Setting?; 7]) {
@@ -23,7 +24,7 @@ test "a damaged code is refused" {
 test "a gift leaves out the shards that are aimed outside the frame" {
   var sill = Game(studio())
   expect Gift.of(sill, sun.noon).puzzle(sill.puzzle.shards) fails Flaw.dark
-  sill.aim(2, point(0.0, 0.0), sun.noon)
+  aim(edit sill, 2, point(0.0, 0.0), sun.noon)
   made = Gift.of(sill, sun.noon).puzzle(sill.puzzle.shards)
   expect made.shards == [sill.puzzle.shards[2]] and made.solution == [sill.settings[2]]
 }
@@ -35,14 +36,15 @@ test "a friend can win any gift by aiming and spinning, and starts unsolved" (
   var rng = random.new(seed), sill = Game(studio())
   for i in 0..7 {
     sill.set(i, Setting { spin: rng.below(360) })
-    sill.aim(i, point(rng.float() - 0.5, rng.float() - 0.3) * 70.0, time)
+    aim(edit sill, i, point(rng.float() - 0.5, rng.float() - 0.3) * 70.0, time)
   }
 
   var friend = Game(Gift.of(sill, time).puzzle(sill.puzzle.shards) catch _ { return })
   expect not game.is_won(friend.matches())
   for i, right in copy friend.puzzle.solution {
     friend.set(i, Setting { spin: right.spin })
-    friend.aim(
+    aim(
+      edit friend,
       i,
       friend.home_of(i, sun.morning)?.patch.whole.center() else panic("a shard has no place"),
       time,
@@ -59,7 +61,7 @@ fn half_aimed(seed: u32, time: Time) -> Game {
   for i in 0..7 {
     if rng.below(2) == 0 { continue }
     sill.set(i, Setting { spin: rng.below(360) })
-    sill.aim(i, point(rng.float() - 0.5, rng.float() - 0.5) * point(70.0, 58.0), time)
+    aim(edit sill, i, point(rng.float() - 0.5, rng.float() - 0.5) * point(70.0, 58.0), time)
   }
 
   sill

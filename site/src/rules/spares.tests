@@ -1,6 +1,6 @@
 import random
 import ../camera { Camera }
-import ./game { Game }
+import ./game { Game, aim }
 import ./gift { Gift }
 import ./puzzle
 
@@ -35,7 +35,7 @@ fn made_gift(seed: u32, time: Time) -> Gift {
       (tilt, lean) = (rng.below(14001) - 7000, rng.below(14001) - 7000)
       sill.set(i, Setting { tilt, lean, spin: rng.below(360) })
       spot = point(rng.float() - 0.5, rng.float() - 0.5) * point(60.0, 48.0)
-      if rng.below(7) < share { sill.aim(i, spot, time) }
+      if rng.below(7) < share { aim(edit sill, i, spot, time) }
     }
 
     present = Gift.of(sill, time) catch _ { continue }
@@ -53,7 +53,7 @@ test "all day, each spare is beside the frame, whole, apart from the rest and ou
   set_time_limit(120s)
   (time, shard) = (sun.morning + each(0..=8) * 3600, each(0..7))
   var maker = Game(studio), settings = List<Setting?>.filled(7, none)
-  maker.aim(shard, point(0.0, 15.0), time)
+  aim(edit maker, shard, point(0.0, 15.0), time)
   settings[shard] = maker.settings[shard]
   present = Gift { time, settings }
   sill = filled(present)

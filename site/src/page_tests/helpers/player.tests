@@ -2,7 +2,7 @@
 import test_tabs { BrowserTab, css }
 import ./readouts { camera_of, readings, room }
 import ../../grip
-import ../../rules/game { Game }
+import ../../rules/game { Game, aim }
 import ../../rules/light { Mirror }
 import ../../rules/mirror { Setting }
 import ../../rules/puzzle { Puzzle }
@@ -56,7 +56,7 @@ pub fn place(tab: BrowserTab, game: Game, shard: Int) {
 
   // A shape that looks the same from two sides may have settled already.
   var aimed = copy game
-  aimed.aim(shard, goal.center, time)
+  aim(edit aimed, shard, goal.center, time)
   if aimed.settle(shard, time) { return }
 
   knob = ring_at(game, shard, Setting { ..solution, spin: start.spin }, time).knob

@@ -50,7 +50,7 @@ claim never uses Clipboard.write except [sharing.copy_link, sharing.copy_puzzle_
 view Page() {
   var shows_gallery = false
   var shows_help = false
-  live caption = play.place.caption()
+  live caption = play.source.caption()
 
   <main class="desk dark" on.keydown={keys.press(event)}>
     <Stage/>
@@ -82,8 +82,8 @@ view Page() {
         <div class="message" aria-live="polite">
           if play.is_won { <panel.Victory/> } else { <p class="note">{@caption.note}</p> }
         </div>
-        if play.place == :studio { <sharing.ShareControls/> } else { <panel.Pictures/> }
-        if play.place is :endless(id) { <sharing.PuzzleLink id={id}/> }
+        if play.source == :studio { <sharing.ShareControls/> } else { <panel.Pictures/> }
+        if play.source is :endless(id) { <sharing.PuzzleLink id={id}/> }
       </section>
       <panel.ShardControls/>
       <panel.ClockControls/>

@@ -5,13 +5,13 @@ import ./play
 import ./rules/cutting { Drawing }
 import ./rules/endless/id { Grade, Id, first_unwon, last_number, read_number }
 import ./rules/levels
-import ./rules/place { Place }
+import ./rules/source { Source }
 import ./saves
 
 pub view Gallery(on.close) {
   live won_count = levels.all.count(level => saves.is_won(level.title))
 
-  fn choose(chosen: Place) {
+  fn choose(chosen: Source) {
     play.open(chosen)
     on.close()
   }
@@ -31,7 +31,7 @@ pub view Gallery(on.close) {
           class="plain"
           class.won={is_won}
           aria-label={if is_won { "{level.title}, lit" } else { level.title }}
-          aria-current={play.place == :level(number)}
+          aria-current={play.source == :level(number)}
           on.click={choose(:level(number))}
         >
           <span class="thumbnails">
@@ -43,7 +43,7 @@ pub view Gallery(on.close) {
       <button
         class="plain"
         aria-label="Studio"
-        aria-current={play.place == :studio}
+        aria-current={play.source == :studio}
         on.click={choose(:studio)}
       >
         <span class="thumbnails"><Icon name={icons.sparkles}/></span>
@@ -79,7 +79,7 @@ view GradeChoice(grade: Grade, on.choose: Id) {
       class="plain"
       aria-label={grade.title}
       aria-describedby="won-{grade.name}"
-      aria-current={play.place is :endless(id) and id.grade == grade}
+      aria-current={play.source is :endless(id) and id.grade == grade}
       on.click={on.choose(Id { grade, number: first_unwon(@won) })}
     >
       <strong>{grade.title}</strong>

@@ -46,15 +46,15 @@ pub view Victory() {
       }
     </p>
     <div class="onward">
-      <button class="primary" on.click={play.open(play.place.next())}>
-        match play.place.next() {
+      <button class="primary" on.click={play.open(play.source.next())}>
+        match play.source.next() {
           :studio => "Make your own"
           :endless(_) => "Next puzzle"
           else => "Next level"
         }
         <Icon name={icons.arrow_right}/>
       </button>
-      if play.place is :sent(present) {
+      if play.source is :sent(present) {
         <button on.click={play.change_picture(present)}>"Change this picture"</button>
       }
     </div>
@@ -124,7 +124,7 @@ pub view ShardControls() {
       />
     </Dial>
     <div class="row">
-      <button class="small" disabled={play.is_won or play.place == :studio} on.click={play.hint()}>
+      <button class="small" disabled={play.is_won or play.source == :studio} on.click={play.hint()}>
         <Icon name={icons.lightbulb}/>"Hint"
       </button>
       <button class="small" disabled={not play.can_undo} on.click={play.take_back()}>

@@ -8,11 +8,11 @@ import ./grip { Grip }
 import ./rules/game { Game }
 import ./rules/gift { Gift, Reply }
 import ./rules/mirror { Setting }
-import ./rules/place { Place }
+import ./rules/source { Source }
 import ./rules/sun { Time, clock_text }
 import ./saves
 
-pub var place = last_played()
+pub var source = last_played()
 pub var game = resume(last_played())
 pub var selected = 0
 
@@ -47,8 +47,8 @@ pub live has_ring = not @game.is_home(@selected)
 pub live patches = @game.patches(clock.time)
 
 // The times at which there's a picture to see. In the studio, that's the hour that was last saved.
-live hours = if @place == :studio {
-  List<Time>.filled(1, saves.time_of(@place.key()) else sun.noon)
+live hours = if @source == :studio {
+  List<Time>.filled(1, saves.time_of(@source.key()) else sun.noon)
 } else {
   @puzzle.pictures.map(picture => picture.time)
 }
@@ -61,9 +61,9 @@ tested claim clock.is_moving or every hour in @hours {
 // The number of the picture whose hour the clock is nearest to.
 pub live nearest = @game.puzzle.picture_near(clock.time)
 
-pub fn last_played() -> Place { Place.of_key(saves.last_played) else :level(0) }
+pub fn last_played() -> Source { Source.of_key(saves.last_played) else :level(0) }
 
-fn resume(chosen: Place) -> Game {
+fn resume(chosen: Source) -> Game {
   var resumed = chosen.game() catch _ { panic("a gift is checked before it's opened") }
   resumed.restore(saves.settings_of(chosen.key()))
   resumed
@@ -71,7 +71,7 @@ fn resume(chosen: Place) -> Game {
 
 task set_the_clock { clock.set(@hours[0]) }
 
-live saved = version(saves.settings_of(@place.key()))
+live saved = version(saves.settings_of(@source.key()))
 
 // What this tab last loaded or saved. Anything else that's saved is the work of another tab.
 var known = version(@game.settings)
@@ -83,17 +83,17 @@ task follow_other_tabs {
 
   if @saved.settings.size != @game.settings.size or @saved == @known { return }
   cancel_move()
-  @game = resume(@place)
+  @game = resume(@source)
   @known = @saved
   @history.clear()
   end_needless_hint()
-  if @place == :studio { clock.set(@hours[0]) }
+  if @source == :studio { clock.set(@hours[0]) }
 }
 
-pub fn open(chosen: Place) {
+pub fn open(chosen: Source) {
   finish_move()
   @game = resume(chosen)
-  @place = chosen
+  @source = chosen
   @known = version(@game.settings)
   @selected = 0
   @shows_hint = false
@@ -177,7 +177,7 @@ pub fn cancel_move() {
 fn version(settings: [Setting]) -> Version { Version { settings, hour: @hours[0] } }
 
 fn save() {
-  saves.keep(@place.key(), @game.settings, clock.time, @is_won)
+  saves.keep(@source.key(), @game.settings, clock.time, @is_won)
   @known = version(@game.settings)
 }
 
@@ -197,7 +197,7 @@ pub fn take_back() {
   if not @history.undo(edit earlier) { return }
   @game.restore(earlier.settings)
   end_needless_hint()
-  if @place == :studio { clock.set(earlier.hour) }
+  if @source == :studio { clock.set(earlier.hour) }
   save()
 }
 
@@ -219,7 +219,7 @@ pub action start_over() {
   scatter()
 }
 
-pub fn has_own_picture() -> Bool { @place == :studio and not @game.is_at_start() }
+pub fn has_own_picture() -> Bool { @source == :studio and not @game.is_at_start() }
 
 // This is one step, which Undo takes back.
 pub fn scatter() {
@@ -251,7 +251,7 @@ pub action change_picture(present: Gift) {
 
 pub fn would_lose_picture(reply: Reply) -> Bool {
   studio = resume(:studio)
-  is_same = studio.settings == reply.settings and saves.time_of(Place.studio.key()) == reply.time
+  is_same = studio.settings == reply.settings and saves.time_of(Source.studio.key()) == reply.time
   not studio.is_at_start() and not is_same
 }
 
@@ -271,7 +271,7 @@ pub fn hint() {
   finish_move()
   count = @game.settings.size
   in_turn = List.filled_by(count, i => (@selected + i) % count)
-  if @is_won or @place == :studio { return }
+  if @is_won or @source == :studio { return }
   select(in_turn.first_where(shard => not @game.is_home(shard)) else return)
   home = @game.home_of(@selected, clock.time) else return
   @shows_hint = true

@@ -22,7 +22,7 @@ task follow_address {
     open_gift(code)
   } else if @puzzle_in_address is some(code) {
     open_endless(code)
-  } else if play.place is :sent(_) | :endless(_) {
+  } else if play.source is :sent(_) | :endless(_) {
     play.open(play.last_played())
   }
 }
@@ -38,7 +38,7 @@ fn open_gift(code: Str) {
 // A puzzle that's chosen in the page is open before it's put in the address.
 fn open_endless(code: Str) {
   id = Id.read(code) else return refuse_link()
-  if play.place != :endless(id) { play.open(:endless(id)) }
+  if play.source != :endless(id) { play.open(:endless(id)) }
 }
 
 fn refuse_link() {

@@ -57,7 +57,7 @@ fn tags() -> List<Tag> {
   for shard, thrown in play.patches {
     patch = thrown else continue
     spot = patch.whole.center()
-    is_in_picture = if play.place == :studio {
+    is_in_picture = if play.source == :studio {
       not patch.is_blocked() and brightness.frame().contains(spot)
     } else {
       play.are_home[shard]

@@ -5,16 +5,16 @@ import ./helpers/opening { choose, open_level, open_page }
 import ./helpers/player { Move, dials, make, place }
 import ./helpers/readouts { time_shown }
 import ./helpers/samples { fresh, read_gift }
-import ../rules/place as sites { Place }
+import ../rules/source { Source }
 import ../rules/sun
 
 with test_tabs
 
 const two_shards = "43200_x_x_-1258.900.120_-900.0.30_x_x_x"
 
-const places: List<Place> = [:level(1), :studio, :sent(read_gift(two_shards))]
+const sources: List<Source> = [:level(1), :studio, :sent(read_gift(two_shards))]
 
-fn open_place(chosen: Place, browser: Str = "tab") -> BrowserTab {
+fn open_source(chosen: Source, browser: Str = "tab") -> BrowserTab {
   address = if chosen is :sent(present) { "/?picture={present.code()}" } else { "/" }
   tab = open_page(address: address, browser: browser)
   if chosen is not :sent(_) { choose(tab, chosen.key()) }
@@ -42,9 +42,10 @@ test "a win in one tab isn't lost to a move in another" {
 
 test "moves that are shared between two tabs come to the same as they would in one" {
   set_time_limit(120s)
-  number = each(0..places.size)
-  (chosen, puzzle) = (places[number], places[number].game().puzzle)
-  (pair, alone) = ([open_place(chosen), open_place(chosen)], open_place(chosen, browser: "alone"))
+  number = each(0..sources.size)
+  (chosen, puzzle) = (sources[number], sources[number].game().puzzle)
+  (pair, alone) =
+    ([open_source(chosen), open_source(chosen)], open_source(chosen, browser: "alone"))
   var rng = random.new(number)
   for _ in 0..10 {
     (shard, move) = (rng.below(2), Move.all[rng.below(Move.all.size)])
@@ -57,8 +58,8 @@ test "moves that are shared between two tabs come to the same as they would in o
 }
 
 test "Undo can't erase another tab's move, and outlasts a move in another puzzle" {
-  (first, second) = (open_place(:level(1)), open_place(:level(1)))
-  elsewhere = open_place(:level(0))
+  (first, second) = (open_source(:level(1)), open_source(:level(1)))
+  elsewhere = open_source(:level(0))
   for tab in [first, elsewhere] {
     tab.press("e")
     wait(500ms)
@@ -71,7 +72,7 @@ test "Undo can't erase another tab's move, and outlasts a move in another puzzle
 }
 
 test "a picture that's made in another tab's studio shows at its own hour" {
-  (first, second) = (open_place(:studio), open_place(:studio))
+  (first, second) = (open_source(:studio), open_source(:studio))
   first.type("Time of day", "{sun.at(14, 0)}")
   first.press("e")
   wait(500ms)

@@ -75,7 +75,7 @@ pub fn is_won(matches: [Int]) -> Bool {
   not matches.is_empty() and matches.all(percent => percent >= pass_mark)
 }
 
-// Where a shard's patch belongs, and when.
+// A shard's place: where its patch belongs, and when. A shard that's in place is at home.
 pub data Home { time: Time, patch: Patch }
 
 // A shard has a place in each picture that it serves. This is the one whose hour is nearest to

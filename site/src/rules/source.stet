@@ -1,14 +1,14 @@
-// The things that can be on the sill, and what the page calls each.
+// Which puzzle is meant, by where it comes from, and what the page calls each.
 import ./endless/id { Grade, Id }
 import ./endless/maker
 import ./game { Game }
 import ./gift { Gift }
 import ./levels
 
-pub type Place = level(number: Int) | endless(Id) | studio | sent(Gift)
+pub type Source = level(number: Int) | endless(Id) | studio | sent(Gift)
 
 // The name that its mirrors are saved under.
-pub fn Place.key(self) -> Text {
+pub fn Source.key(self) -> Text {
   match self {
     :level(number) => levels.all[number].title
     :endless(id) => id.code()
@@ -18,13 +18,13 @@ pub fn Place.key(self) -> Text {
 }
 
 // Only a level or the studio is found by its key. The others have addresses.
-pub fn Place.of_key(key: Str) -> Place? {
-  if key == Place.studio.key() { return :studio }
+pub fn Source.of_key(key: Str) -> Source? {
+  if key == Source.studio.key() { return :studio }
   :level(try levels.all.find_where(level => level.title == key))
 }
 
 // Its game, before any move. This fails only for a gift.
-pub fn Place.game(self) -> Game {
+pub fn Source.game(self) -> Game {
   match self {
     :level(number) => levels.all[number].game()
     :endless(id) => Game(maker.puzzle_of(id))
@@ -35,7 +35,7 @@ pub fn Place.game(self) -> Game {
 
 pub data Caption { kind: Text, title: Text, note: Text }
 
-pub fn Place.caption(self) -> Caption {
+pub fn Source.caption(self) -> Caption {
   match self {
     :level(number) => Caption {
       kind: "Level {number + 1} of {levels.all.size}",
@@ -63,7 +63,7 @@ table advice(grade: Grade) -> Str {
 }
 
 // Where to go after a win.
-pub fn Place.next(self) -> Place {
+pub fn Source.next(self) -> Source {
   match self {
     :level(number) if number + 1 < levels.all.size => :level(number + 1)
     :endless(id) => :endless(id.next())

@@ -234,7 +234,7 @@ pub fn scatter() {
 pub action change_picture(present: Gift) {
   skip if running
 
-  reply = present.reply(gift.studio().shards)
+  reply = present.reply()
   if would_lose_picture(reply) {
     agrees = await dialog.confirm(
       "Replace your Studio picture?",

@@ -28,7 +28,7 @@ task follow_address {
 }
 
 fn open_gift(code: Str) {
-  if Gift.read(code) is some(present) and flaw_of(present) is none {
+  if Gift.read(code) is some(present) and present.flaw() is none {
     play.open(:sent(present))
   } else {
     refuse_link()
@@ -46,18 +46,11 @@ fn refuse_link() {
   router.replace("/")
 }
 
-const studio_shards = gift.studio().shards
-
-fn flaw_of(present: Gift) -> Flaw? {
-  _ = present.puzzle(studio_shards) catch flaw { return flaw }
-  none
-}
-
 type Offer = ready(Gift) | refused(Flaw)
 
 fn offer_of(sill: Game, time: Time) -> Offer {
   present = Gift.of(sill, time) catch flaw { return :refused(flaw) }
-  if flaw_of(present) is some(flaw) { :refused(flaw) } else { :ready(present) }
+  if present.flaw() is some(flaw) { :refused(flaw) } else { :ready(present) }
 }
 
 table excuse(flaw: Flaw) -> Str {

@@ -32,7 +32,7 @@ test "every level starts far from solved, with each patch whole and off to one s
 // Saved mirrors are compared with these to tell whether the studio has a picture to lose.
 test "each puzzle starts as it always has" {
   sent = Gift.read("43200_x_x_-1258.900.120_-900.0.30_x_x_x") else panic("the code is damaged")
-  others = [gift.studio(), sent.puzzle(gift.studio().shards)]
+  others = [gift.studio(), sent.puzzle()]
     + Grade.all.map(grade => maker.puzzle_of(Id { grade, number: 1 }))
   var hash: u64 = 0
   for game in List.filled_by(levels.all.size, level) + others.map(puzzle => Game(puzzle)) {
@@ -46,7 +46,7 @@ test "each puzzle starts as it always has" {
 
 test "a sent puzzle of one shard starts beside the frame, and not where Kite does" {
   present = Gift.read("43200_x_x_x_-900.0.30_x_x_x") else panic("the code is damaged")
-  patch = Game(present.puzzle(gift.studio().shards)).patches(sun.noon)[0] else panic("no patch")
+  patch = Game(present.puzzle()).patches(sun.noon)[0] else panic("no patch")
   expect (patch.whole.center() - point(-39.0, 3.0)).length() < 0.1
 }
 

@@ -29,6 +29,8 @@ pub fn studio() -> Puzzle {
   Puzzle(whole.shards, whole.solution, []) catch _ { panic("only a picture can have a flaw") }
 }
 
+const studio_shards = studio().shards
+
 // It has an entry for each of the studio's shards, which is none if the picture doesn't use it.
 pub data Gift { time: Time, settings: List<Setting?> }
 
@@ -80,34 +82,34 @@ fn is_in_frame(shard: Shard, setting: Setting, time: Time) -> Bool {
   brightness.frame().contains(patch.whole.center())
 }
 
-// The setting of each of the studio's `shards`, or none if the picture doesn't use it. A link may
+// The setting of each of the studio's shards, or none if the picture doesn't use it. A link may
 // have been edited, so a shard that's aimed outside the frame is left out here too.
-pub fn Gift.used(self, shards: [Shard]) -> List<Setting?> {
-  claim result.size == shards.size
+pub fn Gift.used(self) -> List<Setting?> {
+  claim result.size == studio_shards.size
   claim every i, found in result {
     match @settings.get(i) {
-      some(some(setting)) if is_in_frame(shards[i], setting, @time) => found == setting
+      some(some(setting)) if is_in_frame(studio_shards[i], setting, @time) => found == setting
       else => found is none
     }
   }
 
-  List.filled_by(shards.size, i => {
+  List.filled_by(studio_shards.size, i => {
     setting = try (try @settings.get(i))
-    if is_in_frame(shards[i], setting, @time) { some(setting) } else { none }
+    if is_in_frame(studio_shards[i], setting, @time) { some(setting) } else { none }
   })
 }
 
-pub fn Gift.puzzle(self, shards: [Shard]) -> Puzzle {
+pub fn Gift.puzzle(self) -> Puzzle {
   // The settings that arrive in the studio are the very ones that solve the puzzle, at its hour.
-  claim if succeeds { result.solution == @used(shards).filter_map(found => found) }
+  claim if succeeds { result.solution == @used().filter_map(found => found) }
   claim if succeeds {
     result.pictures.size == 1 and result.pictures[0].time == @time
   }
 
   var used = List<Shard>(), solution = List<Setting>()
-  for i, found in @used(shards) {
+  for i, found in @used() {
     if found is some(setting) {
-      used.push(shards[i])
+      used.push(studio_shards[i])
       solution.push(setting)
     }
   }
@@ -115,12 +117,18 @@ pub fn Gift.puzzle(self, shards: [Shard]) -> Puzzle {
   Puzzle(used, solution, [Request { name: "Picture", time: @time }])
 }
 
+// Why it can't be a puzzle, if it can't.
+pub fn Gift.flaw(self) -> Flaw? {
+  _ = @puzzle() catch flaw { return flaw }
+  none
+}
+
 // How the studio starts from a sent picture.
 pub data Reply { settings: List<Setting>, time: Time, selected: Int }
 
-pub fn Gift.reply(self, shards: [Shard]) -> Reply {
-  spec in_picture = @used(shards)
-  claim result.time == @time and result.settings.size == shards.size
+pub fn Gift.reply(self) -> Reply {
+  spec in_picture = @used()
+  claim result.time == @time and result.settings.size == studio_shards.size
 
   // Each shard that the picture uses has the link's setting, under its own number.
   claim every i, found in in_picture {
@@ -128,12 +136,12 @@ pub fn Gift.reply(self, shards: [Shard]) -> Reply {
   }
 
   // The lowest of those is selected.
-  claim 0 <= result.selected < shards.size and in_picture[result.selected] is not none
+  claim 0 <= result.selected < studio_shards.size and in_picture[result.selected] is not none
   claim every i in 0..result.selected { in_picture[i] is none }
 
-  used = @used(shards)
+  used = @used()
   Reply {
-    settings: spares.fill_in(shards, used, @time),
+    settings: spares.fill_in(studio_shards, used, @time),
     time: @time,
     selected: used.find_where(it => it is not none) else panic("a dark picture is never opened"),
   }

@@ -23,9 +23,9 @@ test "a damaged code is refused" {
 
 test "a gift leaves out the shards that are aimed outside the frame" {
   var sill = Game(studio())
-  expect Gift.of(sill, sun.noon).puzzle(sill.puzzle.shards) fails Flaw.dark
+  expect Gift.of(sill, sun.noon).puzzle() fails Flaw.dark
   aim(edit sill, 2, point(0.0, 0.0), sun.noon)
-  made = Gift.of(sill, sun.noon).puzzle(sill.puzzle.shards)
+  made = Gift.of(sill, sun.noon).puzzle()
   expect made.shards == [sill.puzzle.shards[2]] and made.solution == [sill.settings[2]]
 }
 
@@ -39,7 +39,7 @@ test "a friend can win any gift by aiming and spinning, and starts unsolved" (
     aim(edit sill, i, point(rng.float() - 0.5, rng.float() - 0.3) * 70.0, time)
   }
 
-  var friend = Game(Gift.of(sill, time).puzzle(sill.puzzle.shards) catch _ { return })
+  var friend = Game(Gift.of(sill, time).puzzle() catch _ { return })
   expect not game.is_won(friend.matches())
   for i, right in copy friend.puzzle.solution {
     friend.set(i, Setting { spin: right.spin })
@@ -74,11 +74,7 @@ test "a link's target is the light that its maker saw from the shards that it us
   set_time_limit(120s)
   sill = half_aimed(seed, time)
   present = Gift.of(sill, time) catch _ { return }
-  sent = (Gift.read(present.code()) else panic("the link is refused")).puzzle(
-    studio().shards
-  ) catch _ {
-    return
-  }
+  sent = (Gift.read(present.code()) else panic("the link is refused")).puzzle() catch _ { return }
 
   var seen = List<light.Patch>()
   for i, found in sill.patches(time) {
@@ -106,7 +102,7 @@ test "a link shows the picture that it always has" {
     ("50400_x_x_x_x_x_-812.-3710.270_x", "1.00,-8.40 -3.97,14.77 -15.04,5.70"),
     ("54000_x_x_x_x_x_x_-1640.-4821.320", "6.51,3.59 -18.67,13.34 -14.85,1.09"),
   )
-  sent = (Gift.read(code) else panic("the link is refused")).puzzle(studio().shards)
+  sent = (Gift.read(code) else panic("the link is refused")).puzzle()
   [patch] = light.thrown(sent.parts_of(sent.pictures[0])) else panic("not one patch")
   expect patch.whole.gap_to(cutting.read_shape(corners)) < 0.01
 }

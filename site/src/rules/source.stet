@@ -29,7 +29,7 @@ pub fn Source.game(self) -> Game {
     :level(number) => levels.all[number].game()
     :endless(id) => Game(maker.puzzle_of(id))
     :studio => Game(gift.studio())
-    :sent(present) => Game(present.puzzle(gift.studio().shards))
+    :sent(present) => Game(present.puzzle())
   }
 }
 

@@ -10,7 +10,7 @@ fn read_gift(code: Str) -> Gift { Gift.read(code) else panic("the link is refuse
 
 fn filled(present: Gift) -> Game {
   var sill = Game(studio)
-  sill.restore(fill_in(studio.shards, present.used(studio.shards), present.time))
+  sill.restore(fill_in(studio.shards, present.used(), present.time))
   sill
 }
 

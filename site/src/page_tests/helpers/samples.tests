@@ -25,7 +25,7 @@ pub fn fresh_studio() -> Game { Game(gift.studio()) }
 
 pub fn read_gift(code: Str) -> Gift { Gift.read(code) else panic("the code is damaged") }
 
-pub fn fresh_sent(code: Str) -> Game { Game(read_gift(code).puzzle(gift.studio().shards)) }
+pub fn fresh_sent(code: Str) -> Game { Game(read_gift(code).puzzle()) }
 
 // The kite's patch starts here, and belongs at about 0,1.
 pub const kite_start = point(-28.0, 3.0)

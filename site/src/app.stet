@@ -44,8 +44,8 @@ claim never uses play.start_from except [panel.Victory]
 
 // A picture's hour is saved before its link is copied, and so whether or not the browser allows
 // that. The only other link is an endless puzzle's, which has no hour.
-claim before sharing.copy_link(_) { play.keep_hour returned _ }
-claim never uses Clipboard.write except [sharing.copy_link, sharing.copy_puzzle_link]
+claim before sharing.copy_studio_link(_) { play.keep_hour returned _ }
+claim never uses Clipboard.write except [sharing.copy_studio_link, sharing.copy_endless_link]
 
 view Page() {
   var shows_gallery = false

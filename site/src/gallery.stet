@@ -1,6 +1,7 @@
 // The dialog in which a level or an endless puzzle is chosen.
 import icons { Icon }
 import widgets/dialog
+import ./address
 import ./play
 import ./rules/cutting { Drawing }
 import ./rules/endless/id { Grade, Id, first_unwon, last_number, read_number }
@@ -12,7 +13,7 @@ pub view Gallery(on.close) {
   live won_count = levels.all.count(level => saves.is_won(level.title))
 
   fn choose(chosen: Source) {
-    play.open(chosen)
+    address.go_to(chosen)
     on.close()
   }
 

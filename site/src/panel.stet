@@ -1,5 +1,6 @@
 // The controls beside the room.
 import icons { Icon }
+import ./address
 import ./clock
 import ./glimpse { Glimpse }
 import ./play
@@ -46,7 +47,7 @@ pub view Victory() {
       }
     </p>
     <div class="onward">
-      <button class="primary" on.click={play.open(play.source.next())}>
+      <button class="primary" on.click={address.go_to(play.source.next())}>
         match play.source.next() {
           :studio => "Make your own"
           :endless(_) => "Next puzzle"

@@ -1,7 +1,7 @@
 // The game that's on the sill, and the move that's being made in it.
-import router
 import extra/undo
 import widgets/dialog
+import ./address
 import ./cheer
 import ./clock
 import ./grip { Grip }
@@ -90,6 +90,7 @@ task follow_other_tabs {
   if @source == :studio { clock.set(@hours[0]) }
 }
 
+// This leaves the address alone, so a choice that's made in the page goes by `address.go_to`.
 pub fn open(chosen: Source) {
   finish_move()
   @game = resume(chosen)
@@ -100,17 +101,7 @@ pub fn open(chosen: Source) {
   @history.clear()
   cheer.stop()
   clock.set(@hours[0])
-  if chosen is :sent(_) { return }
-  if chosen is :endless(id) {
-    is_in_address = router.query("puzzle") == id.code() and router.query("picture") is none
-    if not is_in_address { router.push("/?puzzle={id.code()}") }
-    return
-  }
-
-  saves.note_visit(chosen.key())
-
-  // Otherwise a reload would go back to a puzzle that's in the address.
-  if router.url != "/" { router.push("/") }
+  if chosen is :level(_) | :studio { saves.note_visit(chosen.key()) }
 }
 
 pub fn select(shard: Int) {
@@ -257,7 +248,7 @@ pub fn would_lose_picture(reply: Reply) -> Bool {
 
 // This is one step, which Undo takes back.
 pub fn start_from(reply: Reply) {
-  open(:studio)
+  address.go_to(:studio)
   before = version(@game.settings)
   @game.restore(reply.settings)
   @selected = reply.selected

@@ -1,50 +1,15 @@
-// Sending a picture from the studio or an endless puzzle, and opening one that was sent.
-import browser
+// Sending a picture from the studio or an endless puzzle to a friend.
 import icons { Icon }
-import router
 import widgets/toasts
+import ./address
 import ./clock
 import ./play
 import ./rules/endless/id { Id }
 import ./rules/game { Game }
 import ./rules/gift { Gift }
 import ./rules/puzzle { Flaw }
+import ./rules/source { Source }
 import ./rules/sun { Time }
-
-live picture_in_address = router.query("picture")
-live puzzle_in_address = router.query("puzzle")
-
-// Opens what's in the address, and leaves it again when Back takes it out.
-task follow_address {
-  restart on @picture_in_address, @puzzle_in_address
-
-  if @picture_in_address is some(code) {
-    open_gift(code)
-  } else if @puzzle_in_address is some(code) {
-    open_endless(code)
-  } else if play.source is :sent(_) | :endless(_) {
-    play.open(play.last_played())
-  }
-}
-
-fn open_gift(code: Str) {
-  if Gift.read(code) is some(present) and present.flaw() is none {
-    play.open(:sent(present))
-  } else {
-    refuse_link()
-  }
-}
-
-// A puzzle that's chosen in the page is open before it's put in the address.
-fn open_endless(code: Str) {
-  id = Id.read(code) else return refuse_link()
-  if play.source != :endless(id) { play.open(:endless(id)) }
-}
-
-fn refuse_link() {
-  toasts.show("That link is damaged, so its picture couldn't be opened.", kind: :error)
-  router.replace("/")
-}
 
 type Offer = ready(Gift) | refused(Flaw)
 
@@ -73,42 +38,43 @@ fn describe(present: Gift, sill: Game) -> Text {
   "{size} It leaves out {named} aimed outside the frame."
 }
 
-pub action copy_puzzle_link(id: Id) {
-  restart if running
-
-  if await Clipboard.write("{window.origin}/?puzzle={id.code()}") {
+// `advice` says how else to get the link, if the browser refuses to copy it.
+fn copy_link(source: Source, advice: Str) {
+  if await Clipboard.write(address.link_to(source)) {
     toasts.show("The link is copied.", kind: :success)
   } else {
-    toasts.show("The link couldn't be copied. Copy the page's address instead.", kind: :error)
+    toasts.show("The link couldn't be copied. {advice}", kind: :error)
   }
+}
+
+pub action copy_endless_link(id: Id) {
+  restart if running
+
+  await copy_link(:endless(id), "Copy the page's address instead.")
+}
+
+pub action copy_studio_link(present: Gift) {
+  restart if running
+
+  await copy_link(:sent(present), "Press “Try it”, and copy the address.")
 }
 
 pub view PuzzleLink(id: Id) {
   <div class="row">
-    <button class="small" on.click={copy_puzzle_link(id)}>
+    <button class="small" on.click={copy_endless_link(id)}>
       <Icon name={icons.link}/>"Copy a link"
     </button>
   </div>
-}
-
-pub action copy_link(code: Text) {
-  restart if running
-
-  if await Clipboard.write("{window.origin}/?picture={code}") {
-    toasts.show("The link is copied.", kind: :success)
-  } else {
-    toasts.show("The link couldn't be copied. Press “Try it”, and copy the address.", kind: :error)
-  }
 }
 
 pub view ShareControls() {
   live offer = offer_of(play.game, clock.time)
   live is_ready = @offer is :ready(_)
 
-  // A code is given out only with its hour saved, so that the studio comes back to the same one.
-  fn issue_code() -> Text? {
+  // A picture is given out only with its hour saved, so that the studio comes back to the same one.
+  fn issue() -> Gift? {
     play.keep_hour()
-    if @offer is :ready(present) { present.code() } else { none }
+    if @offer is :ready(present) { present } else { none }
   }
 
   <div class="share">
@@ -116,14 +82,11 @@ pub view ShareControls() {
       <button
         class="primary"
         disabled={not @is_ready}
-        on.click={copy_link(issue_code() else return)}
+        on.click={copy_studio_link(issue() else return)}
       >
         <Icon name={icons.link}/>"Copy a link"
       </button>
-      <button
-        disabled={not @is_ready}
-        on.click={router.push("/?picture={issue_code() else return}")}
-      >
+      <button disabled={not @is_ready} on.click={address.try_out(issue() else return)}>
         "Try it"
       </button>
     </div>

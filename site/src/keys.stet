@@ -1,6 +1,7 @@
 // Playing from the keyboard.
 import widgets/shortcuts { Command }
 import ./clock
+import ./hint
 import ./play
 import ./rules/space { point }
 import ./stage
@@ -46,7 +47,7 @@ pub fn press(event: KeyEvent) {
     }
     :spin(degrees) => play.nudge(play.setting.nudged(spin: degrees))
     :next_shard => play.select((play.selected + 1) % play.game.settings.size)
-    :hint => play.hint()
+    :hint => hint.show()
     :clock => play.toggle_clock()
     :undo => play.take_back()
     :cancel => play.cancel_move()

@@ -3,6 +3,7 @@ import icons { Icon }
 import ./address
 import ./clock
 import ./glimpse { Glimpse }
+import ./hint
 import ./play
 import ./rules/brightness { pass_mark }
 import ./rules/mirror { Setting, max_slope, steps_per_degree }
@@ -125,7 +126,7 @@ pub view ShardControls() {
       />
     </Dial>
     <div class="row">
-      <button class="small" disabled={play.is_won or play.source == :studio} on.click={play.hint()}>
+      <button class="small" disabled={play.is_won or play.source == :studio} on.click={hint.show()}>
         <Icon name={icons.lightbulb}/>"Hint"
       </button>
       <button class="small" disabled={not play.can_undo} on.click={play.take_back()}>

@@ -5,6 +5,7 @@ import ./address
 import ./cheer
 import ./clock
 import ./grip { Grip }
+import ./hint
 import ./rules/game { Game }
 import ./rules/gift { Gift, Reply }
 import ./rules/mirror { Setting }
@@ -15,12 +16,6 @@ import ./saves
 pub var source = last_played()
 pub var game = resume(last_played())
 pub var selected = 0
-
-// Whether the selected shard's place is outlined on the wall.
-pub var shows_hint = false
-
-// A hint never outlasts the need for it, whatever changes the mirrors.
-tested claim if @shows_hint { not @game.is_home(@selected) and not @is_won }
 
 // What the pointer is holding, which is always the selected shard.
 pub var held: Grip? = none
@@ -69,6 +64,15 @@ fn resume(chosen: Source) -> Game {
   resumed
 }
 
+// Every change to the game is made here, so that none can miss the end of a hint. A task would look
+// too late, since one press can settle a shard and then scatter it.
+fn change_game(change: fn(edit Game)) {
+  change(edit @game)
+  hint.end_if_needless()
+}
+
+fn restore(settings: [Setting]) { change_game(it => it.restore(settings)) }
+
 task set_the_clock { clock.set(@hours[0]) }
 
 live saved = version(saves.settings_of(@source.key()))
@@ -83,21 +87,20 @@ task follow_other_tabs {
 
   if @saved.settings.size != @game.settings.size or @saved == @known { return }
   cancel_move()
-  @game = resume(@source)
+  change_game(it => it = resume(@source))
   @known = @saved
   @history.clear()
-  end_needless_hint()
   if @source == :studio { clock.set(@hours[0]) }
 }
 
 // This leaves the address alone, so a choice that's made in the page goes by `address.go_to`.
 pub fn open(chosen: Source) {
   finish_move()
-  @game = resume(chosen)
+  hint.end()
   @source = chosen
-  @known = version(@game.settings)
   @selected = 0
-  @shows_hint = false
+  change_game(it => it = resume(chosen))
+  @known = version(@game.settings)
   @history.clear()
   cheer.stop()
   clock.set(@hours[0])
@@ -109,7 +112,7 @@ pub fn select(shard: Int) {
   if shard == @selected or not (0 <= shard < @game.settings.size) { return }
   @selected = shard
   cheer.end_glint()
-  @shows_hint = false
+  hint.end()
 }
 
 pub fn grab(grip: Grip) {
@@ -122,8 +125,7 @@ pub fn adjust(to: Setting) {
     @move = Move { before: @game.settings, gap: @game.gap_of(@selected, clock.time) }
   }
 
-  @game.set(@selected, to)
-  end_needless_hint()
+  change_game(it => it.set(@selected, to))
 }
 
 // Keys, sliders and the wheel have no letting go, so their move ends when they pause.
@@ -150,8 +152,9 @@ pub fn finish_move() {
 
   // A nudge away from a shard's place mustn't be pulled back, or the keys could never free it.
   may_settle = was_dragged or @game.gap_of(@selected, clock.time) < made.gap
-  if may_settle { _ = @game.settle(@selected, clock.time) }
-  end_needless_hint()
+
+  // The end of a move can win the puzzle, even if the shard doesn't settle.
+  change_game(it => if may_settle { _ = it.settle(@selected, clock.time) })
   if @game.settings == made.before { return }
   if @game.is_home(@selected) { cheer.settled(@are_home.count(it => it)) }
   if @is_won and not game.is_won(@puzzle.matches(made.before)) { cheer.won() }
@@ -161,7 +164,7 @@ pub fn finish_move() {
 
 pub fn cancel_move() {
   @held = none
-  if @move.take() is some(made) { @game.restore(made.before) }
+  if @move.take() is some(made) { restore(made.before) }
 }
 
 // This has the hour that was last saved, so it's to be called before a step is.
@@ -186,8 +189,7 @@ pub fn take_back() {
   @held = none
   var earlier = version(@game.settings)
   if not @history.undo(edit earlier) { return }
-  @game.restore(earlier.settings)
-  end_needless_hint()
+  restore(earlier.settings)
   if @source == :studio { clock.set(earlier.hour) }
   save()
 }
@@ -215,7 +217,7 @@ pub fn has_own_picture() -> Bool { @source == :studio and not @game.is_at_start(
 // This is one step, which Undo takes back.
 pub fn scatter() {
   before = version(@game.settings)
-  @game.restore(copy @game.start)
+  restore(copy @game.start)
   clock.set(game.opening_time(@game.puzzle))
   save()
   if version(@game.settings) != before { @history.record(before) }
@@ -250,27 +252,11 @@ pub fn would_lose_picture(reply: Reply) -> Bool {
 pub fn start_from(reply: Reply) {
   address.go_to(:studio)
   before = version(@game.settings)
-  @game.restore(reply.settings)
+  restore(reply.settings)
   @selected = reply.selected
   clock.set(reply.time)
   save()
   if version(@game.settings) != before { @history.record(before) }
-}
-
-// Outlines the place of the selected shard or, if that's in place, of the next one that isn't.
-pub fn hint() {
-  finish_move()
-  count = @game.settings.size
-  in_turn = List.filled_by(count, i => (@selected + i) % count)
-  if @is_won or @source == :studio { return }
-  select(in_turn.first_where(shard => not @game.is_home(shard)) else return)
-  home = @game.home_of(@selected, clock.time) else return
-  @shows_hint = true
-  if home.time != clock.time { clock.wind_to(home.time) }
-}
-
-fn end_needless_hint() {
-  if @game.is_home(@selected) or @is_won { @shows_hint = false }
 }
 
 pub fn set_clock(time: Time) {

@@ -4,6 +4,7 @@ import ./camera { Camera }
 import ./cheer
 import ./clock
 import ./grip { Sight, Tag }
+import ./hint
 import ./notice { Notice }
 import ./paint/scene { Scene }
 import ./paint/wall { Guide }
@@ -35,7 +36,7 @@ live room = Scene {
   has_ring: play.has_ring and not clock.is_moving,
   are_home: play.are_home,
   tags: tags(),
-  hint: @hint,
+  hint: hint.outline,
   glint: cheer.glint,
   shower: cheer.shower,
   guide: play.nearest.map(i => @guides[i]) else Guide {},
@@ -69,11 +70,6 @@ fn tags() -> List<Tag> {
   }
 
   found.sorted_by(it => -it.1).map(it => it.0)
-}
-
-live hint = match play.game.home_of(play.selected, clock.time) {
-  some(home) if play.shows_hint and home.time == clock.time => some(home.patch.whole)
-  else => none
 }
 
 // This is 1 at a picture's hour, and falls to 0 in the 40 minutes on either side.

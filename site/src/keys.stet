@@ -2,6 +2,7 @@
 import widgets/shortcuts { Command }
 import ./clock
 import ./hint
+import ./hours
 import ./play
 import ./rules/space { point }
 import ./stage
@@ -48,7 +49,7 @@ pub fn press(event: KeyEvent) {
     :spin(degrees) => play.nudge(play.setting.nudged(spin: degrees))
     :next_shard => play.select((play.selected + 1) % play.game.settings.size)
     :hint => hint.show()
-    :clock => play.toggle_clock()
+    :clock => hours.toggle_clock()
     :undo => play.take_back()
     :cancel => play.cancel_move()
   }

@@ -1,5 +1,6 @@
 // A line over the wall that explains anything puzzling about what's on it.
 import ./clock
+import ./hours
 import ./play
 import ./rules/brightness { pass_mark }
 import ./rules/sun { Time, clock_text }
@@ -71,7 +72,7 @@ pub view Notice() {
       <p>
         <span>{shown.text}</span>
         if shown.go_to is some(time) {
-          <button class="link" on.click={play.wind_clock(time)}>"Go to {clock_text(time)}"</button>
+          <button class="link" on.click={hours.wind_clock(time)}>"Go to {clock_text(time)}"</button>
         }
       </p>
     }

@@ -4,6 +4,7 @@ import ./address
 import ./clock
 import ./glimpse { Glimpse }
 import ./hint
+import ./hours
 import ./play
 import ./rules/brightness { pass_mark }
 import ./rules/mirror { Setting, max_slope, steps_per_degree }
@@ -23,7 +24,7 @@ pub view Pictures() {
           aria-label="{picture.name} at {clock_text(picture.time)}"
           aria-describedby="match-{i}"
           aria-pressed={clock.time == picture.time}
-          on.click={play.wind_clock(picture.time)}
+          on.click={hours.wind_clock(picture.time)}
         >
           if stage.guides.size > 1 and stage.guides.get(i) is some(guide) {
             <Glimpse time={picture.time} guide={guide}/>
@@ -68,7 +69,7 @@ pub view ClockControls() {
     <div class="row">
       <Icon name={icons.sun}/>
       <time>{clock_text(clock.time)}</time>
-      <button class="small end" on.click={play.toggle_clock()}>
+      <button class="small end" on.click={hours.toggle_clock()}>
         if clock.run.running {
           <Icon name={icons.pause}/>"Stop the clock"
         } else {
@@ -83,7 +84,7 @@ pub view ClockControls() {
       max={sun.evening}
       step="300"
       position={clock.time}
-      on.slide={play.set_clock(value)}
+      on.slide={hours.set_clock(value)}
     />
   </section>
 }

@@ -6,11 +6,12 @@ import ./cheer
 import ./clock
 import ./grip { Grip }
 import ./hint
+import ./hours
 import ./rules/game { Game }
 import ./rules/gift { Gift, Reply }
 import ./rules/mirror { Setting }
 import ./rules/source { Source }
-import ./rules/sun { Time, clock_text }
+import ./rules/sun { Time }
 import ./saves
 
 pub var source = last_played()
@@ -25,7 +26,7 @@ pub var held: Grip? = none
 data Move { before: List<Setting>, gap: F64 }
 
 // What Undo goes back to. In the studio a step changes the picture's hour too.
-data Version { settings: List<Setting>, hour: Time }
+data Version { settings: List<Setting>, studio_hour: Time? }
 
 var move: Move? = none
 var history = undo.History<Version>.new()
@@ -40,18 +41,6 @@ pub live can_undo = @history.can_undo() or @move is not none
 // A shard that's in place has no ring, which would only clutter the picture.
 pub live has_ring = not @game.is_home(@selected)
 pub live patches = @game.patches(clock.time)
-
-// The times at which there's a picture to see. In the studio, that's the hour that was last saved.
-live hours = if @source == :studio {
-  List<Time>.filled(1, saves.time_of(@source.key()) else sun.noon)
-} else {
-  @puzzle.pictures.map(picture => picture.time)
-}
-
-// The clock shows no seconds, so once it has stopped, reading as an hour has to mean being at it.
-tested claim clock.is_moving or every hour in @hours {
-  clock.time == hour or clock_text(clock.time) != clock_text(hour)
-}
 
 // The number of the picture whose hour the clock is nearest to.
 pub live nearest = @game.puzzle.picture_near(clock.time)
@@ -73,8 +62,6 @@ fn change_game(change: fn(edit Game)) {
 
 fn restore(settings: [Setting]) { change_game(it => it.restore(settings)) }
 
-task set_the_clock { clock.set(@hours[0]) }
-
 live saved = version(saves.settings_of(@source.key()))
 
 // What this tab last loaded or saved. Anything else that's saved is the work of another tab.
@@ -90,7 +77,7 @@ task follow_other_tabs {
   change_game(it => it = resume(@source))
   @known = @saved
   @history.clear()
-  if @source == :studio { clock.set(@hours[0]) }
+  if @saved.studio_hour is some(hour) { clock.set(hour) }
 }
 
 // This leaves the address alone, so a choice that's made in the page goes by `address.go_to`.
@@ -103,7 +90,7 @@ pub fn open(chosen: Source) {
   @known = version(@game.settings)
   @history.clear()
   cheer.stop()
-  clock.set(@hours[0])
+  clock.set(hours.opening)
   if chosen is :level(_) | :studio { saves.note_visit(chosen.key()) }
 }
 
@@ -168,7 +155,7 @@ pub fn cancel_move() {
 }
 
 // This has the hour that was last saved, so it's to be called before a step is.
-fn version(settings: [Setting]) -> Version { Version { settings, hour: @hours[0] } }
+fn version(settings: [Setting]) -> Version { Version { settings, studio_hour: hours.in_studio } }
 
 fn save() {
   saves.keep(@source.key(), @game.settings, clock.time, @is_won)
@@ -180,7 +167,7 @@ fn save() {
 pub fn keep_hour() {
   finish_move()
   clock.halt()
-  if clock.time != @hours[0] { @history.record(version(@game.settings)) }
+  if hours.in_studio != clock.time { @history.record(version(@game.settings)) }
   save()
 }
 
@@ -190,7 +177,7 @@ pub fn take_back() {
   var earlier = version(@game.settings)
   if not @history.undo(edit earlier) { return }
   restore(earlier.settings)
-  if @source == :studio { clock.set(earlier.hour) }
+  if earlier.studio_hour is some(hour) { clock.set(hour) }
   save()
 }
 
@@ -257,20 +244,4 @@ pub fn start_from(reply: Reply) {
   clock.set(reply.time)
   save()
   if version(@game.settings) != before { @history.record(before) }
-}
-
-pub fn set_clock(time: Time) {
-  finish_move()
-  clock.set(sun.as_read(time, @hours))
-}
-
-pub fn wind_clock(time: Time) {
-  finish_move()
-  clock.wind_to(time)
-}
-
-pub fn toggle_clock() {
-  finish_move()
-  if clock.run.running { return clock.halt() }
-  clock.run(@hours)
 }

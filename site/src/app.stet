@@ -3,6 +3,7 @@ import widgets/dialog
 import widgets/toasts
 import ./gallery { Gallery }
 import ./help { Help }
+import ./hours
 import ./keys
 import ./panel
 import ./play
@@ -44,7 +45,7 @@ claim never uses play.start_from except [panel.Victory]
 
 // A picture's hour is saved before its link is copied, and so whether or not the browser allows
 // that. The only other link is an endless puzzle's, which has no hour.
-claim before sharing.copy_studio_link(_) { play.keep_hour returned _ }
+claim before sharing.copy_studio_link(_) { hours.keep_hour returned _ }
 claim never uses Clipboard.write except [sharing.copy_studio_link, sharing.copy_endless_link]
 
 view Page() {

@@ -6,6 +6,7 @@ import ./rules/game { opening_time }
 import ./rules/source { Source }
 import ./rules/sun { Time, clock_text }
 import ./saves
+import ./steps
 
 // The studio's picture has the hour that was last saved. This is none while anything else is open.
 pub live in_studio: Time? = if play.source == :studio {
@@ -28,6 +29,14 @@ tested claim clock.is_moving or every hour in @stops {
 }
 
 task set_the_clock { clock.set(@opening) }
+
+// Stops the clock, and makes what it says the hour of the studio's picture. If that's a change,
+// it's one step, which Undo takes back.
+pub fn keep_hour() {
+  play.finish_move()
+  clock.halt()
+  steps.commit(play.game.settings)
+}
 
 pub fn set_clock(time: Time) {
   play.finish_move()

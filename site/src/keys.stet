@@ -6,6 +6,7 @@ import ./hours
 import ./play
 import ./rules/space { point }
 import ./stage
+import ./steps
 
 pub type Deed =
   | move(x: F64, y: F64)
@@ -50,7 +51,7 @@ pub fn press(event: KeyEvent) {
     :next_shard => play.select((play.selected + 1) % play.game.settings.size)
     :hint => hint.show()
     :clock => hours.toggle_clock()
-    :undo => play.take_back()
+    :undo => steps.take_back()
     :cancel => play.cancel_move()
   }
 }

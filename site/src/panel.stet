@@ -11,6 +11,7 @@ import ./rules/mirror { Setting, max_slope, steps_per_degree }
 import ./rules/sun { clock_text }
 import ./slider { Slider }
 import ./stage
+import ./steps
 
 // Each picture that's wanted, with how well it's matched at its own hour.
 pub view Pictures() {
@@ -130,7 +131,7 @@ pub view ShardControls() {
       <button class="small" disabled={play.is_won or play.source == :studio} on.click={hint.show()}>
         <Icon name={icons.lightbulb}/>"Hint"
       </button>
-      <button class="small" disabled={not play.can_undo} on.click={play.take_back()}>
+      <button class="small" disabled={not steps.can_undo} on.click={steps.take_back()}>
         <Icon name={icons.undo_2}/>"Undo"
       </button>
       <button class="small" on.click={play.start_over()}>

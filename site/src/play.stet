@@ -1,5 +1,4 @@
 // The game that's on the sill, and the move that's being made in it.
-import extra/undo
 import widgets/dialog
 import ./address
 import ./cheer
@@ -11,8 +10,8 @@ import ./rules/game { Game }
 import ./rules/gift { Gift, Reply }
 import ./rules/mirror { Setting }
 import ./rules/source { Source }
-import ./rules/sun { Time }
 import ./saves
+import ./steps
 
 pub var source = last_played()
 pub var game = resume(last_played())
@@ -25,18 +24,14 @@ pub var held: Grip? = none
 // selected shard then was from its place.
 data Move { before: List<Setting>, gap: F64 }
 
-// What Undo goes back to. In the studio a step changes the picture's hour too.
-data Version { settings: List<Setting>, studio_hour: Time? }
-
 var move: Move? = none
-var history = undo.History<Version>.new()
 
 pub live puzzle = @game.puzzle
 pub live are_home = List.filled_by(@game.settings.size, shard => @game.is_home(shard))
 pub live matches = @game.matches()
-pub live is_won = @move is none and game.is_won(@matches)
+pub live is_in_move = @move is not none
+pub live is_won = not @is_in_move and game.is_won(@matches)
 pub live setting = @game.settings[@selected]
-pub live can_undo = @history.can_undo() or @move is not none
 
 // A shard that's in place has no ring, which would only clutter the picture.
 pub live has_ring = not @game.is_home(@selected)
@@ -60,25 +55,7 @@ fn change_game(change: fn(edit Game)) {
   hint.end_if_needless()
 }
 
-fn restore(settings: [Setting]) { change_game(it => it.restore(settings)) }
-
-live saved = version(saves.settings_of(@source.key()))
-
-// What this tab last loaded or saved. Anything else that's saved is the work of another tab.
-var known = version(@game.settings)
-
-// Another tab may have the same puzzle open. Its steps are taken up here, or the next move or Undo
-// in this tab would save the older picture over them.
-task follow_other_tabs {
-  restart on @saved
-
-  if @saved.settings.size != @game.settings.size or @saved == @known { return }
-  cancel_move()
-  change_game(it => it = resume(@source))
-  @known = @saved
-  @history.clear()
-  if @saved.studio_hour is some(hour) { clock.set(hour) }
-}
+pub fn restore(settings: [Setting]) { change_game(it => it.restore(settings)) }
 
 // This leaves the address alone, so a choice that's made in the page goes by `address.go_to`.
 pub fn open(chosen: Source) {
@@ -86,12 +63,17 @@ pub fn open(chosen: Source) {
   hint.end()
   @source = chosen
   @selected = 0
-  change_game(it => it = resume(chosen))
-  @known = version(@game.settings)
-  @history.clear()
+  load()
   cheer.stop()
   clock.set(hours.opening)
   if chosen is :level(_) | :studio { saves.note_visit(chosen.key()) }
+}
+
+// Sets up the open puzzle as it was last saved.
+pub fn load() {
+  cancel_move()
+  change_game(it => it = resume(@source))
+  steps.forget()
 }
 
 pub fn select(shard: Int) {
@@ -145,40 +127,12 @@ pub fn finish_move() {
   if @game.settings == made.before { return }
   if @game.is_home(@selected) { cheer.settled(@are_home.count(it => it)) }
   if @is_won and not game.is_won(@puzzle.matches(made.before)) { cheer.won() }
-  @history.record(version(made.before))
-  save()
+  steps.commit(made.before)
 }
 
 pub fn cancel_move() {
   @held = none
   if @move.take() is some(made) { restore(made.before) }
-}
-
-// This has the hour that was last saved, so it's to be called before a step is.
-fn version(settings: [Setting]) -> Version { Version { settings, studio_hour: hours.in_studio } }
-
-fn save() {
-  saves.keep(@source.key(), @game.settings, clock.time, @is_won)
-  @known = version(@game.settings)
-}
-
-// Stops the clock, and makes what it says the hour of the studio's picture. If that's a change,
-// it's one step, which Undo takes back.
-pub fn keep_hour() {
-  finish_move()
-  clock.halt()
-  if hours.in_studio != clock.time { @history.record(version(@game.settings)) }
-  save()
-}
-
-pub fn take_back() {
-  if @move is not none { return cancel_move() }
-  @held = none
-  var earlier = version(@game.settings)
-  if not @history.undo(edit earlier) { return }
-  restore(earlier.settings)
-  if earlier.studio_hour is some(hour) { clock.set(hour) }
-  save()
 }
 
 pub action start_over() {
@@ -203,11 +157,10 @@ pub fn has_own_picture() -> Bool { @source == :studio and not @game.is_at_start(
 
 // This is one step, which Undo takes back.
 pub fn scatter() {
-  before = version(@game.settings)
+  before = @game.settings
   restore(copy @game.start)
   clock.set(game.opening_time(@game.puzzle))
-  save()
-  if version(@game.settings) != before { @history.record(before) }
+  steps.commit(before)
 }
 
 // Starts the studio over from a picture that was sent.
@@ -238,10 +191,9 @@ pub fn would_lose_picture(reply: Reply) -> Bool {
 // This is one step, which Undo takes back.
 pub fn start_from(reply: Reply) {
   address.go_to(:studio)
-  before = version(@game.settings)
+  before = @game.settings
   restore(reply.settings)
   @selected = reply.selected
   clock.set(reply.time)
-  save()
-  if version(@game.settings) != before { @history.record(before) }
+  steps.commit(before)
 }

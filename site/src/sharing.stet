@@ -3,6 +3,7 @@ import icons { Icon }
 import widgets/toasts
 import ./address
 import ./clock
+import ./hours
 import ./play
 import ./rules/endless/id { Id }
 import ./rules/game { Game }
@@ -73,7 +74,7 @@ pub view ShareControls() {
 
   // A picture is given out only with its hour saved, so that the studio comes back to the same one.
   fn issue() -> Gift? {
-    play.keep_hour()
+    hours.keep_hour()
     if @offer is :ready(present) { present } else { none }
   }
 

@@ -2,9 +2,9 @@
 import random
 import test_tabs { css, open_blank_tab, wait }
 import ./helpers/opening { open_level, open_page }
-import ./helpers/player { Move, dials, make, place }
+import ./helpers/player { Move, aim_sample, copy_link, dials, make, place }
 import ./helpers/readouts { matches, readings, time_shown, title }
-import ./helpers/samples { fresh, victory }
+import ./helpers/samples { fresh, sample_at_12_20, sample_at_noon, victory }
 import ./helpers/saved { store_text }
 import ../rules/gift
 import ../rules/sun
@@ -57,6 +57,16 @@ test "the studio keeps its picture when the browser can't save it" {
   tab.click("Sound")
   wait(50ms)
   expect dials(tab) == made
+}
+
+test "a link's new hour is one step for Undo, even when the browser can't save it" {
+  tab = open_level("Studio")
+  aim_sample(tab)
+  tab.type("Time of day", "{sun.at(12, 20)}")
+  tab.set_storage_full(true)
+  for _ in 0..2 { expect copy_link(tab) == sample_at_12_20 }
+  tab.click("Undo")
+  expect time_shown(tab) == "12:00" and copy_link(tab) == sample_at_noon
 }
 
 test "Undo brings back a picture that was made at 14:00, after the studio is started over" {

@@ -12,6 +12,7 @@ import ./saves
 import ./sharing
 import ./slider
 import ./stage { Stage }
+import ./starting_over
 
 // Only the player moves a mirror, and never the clock. These four calls are all that can set one,
 // and the clock's own controls aren't among the ways to them, except to end a move that's under
@@ -22,7 +23,7 @@ claim never uses Game.settle except [play.finish_move]
 claim never uses Game.restore except [
   play.resume,
   play.cancel_move,
-  play.start_from,
+  starting_over.start_from,
   keys.press,
   panel.ShardControls,
 ]
@@ -30,18 +31,19 @@ claim never uses Game.restore except [
 claim never uses Game.new except [play.resume]
 
 // A picture of the player's own is scattered only once they've agreed.
-claim before play.scatter() {
-  dialog.confirm returned true or play.has_own_picture returned false
+claim before starting_over.scatter() {
+  dialog.confirm returned true or starting_over.has_own_picture returned false
 }
 
-claim never uses play.scatter except [panel.ShardControls]
+claim never uses Game.starting_settings except [starting_over.scatter]
+claim never uses starting_over.scatter except [panel.ShardControls]
 
 // Nor is it replaced by a sent picture until they have, and only the button after a win does that.
-claim before play.start_from(reply) {
-  dialog.confirm returned true or play.would_lose_picture(reply) returned false
+claim before starting_over.start_from(reply) {
+  dialog.confirm returned true or starting_over.would_lose_picture(reply) returned false
 }
 
-claim never uses play.start_from except [panel.Victory]
+claim never uses starting_over.start_from except [panel.Victory]
 
 // A picture's hour is saved before its link is copied, and so whether or not the browser allows
 // that. The only other link is an endless puzzle's, which has no hour.

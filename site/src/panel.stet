@@ -11,6 +11,7 @@ import ./rules/mirror { Setting, max_slope, steps_per_degree }
 import ./rules/sun { clock_text }
 import ./slider { Slider }
 import ./stage
+import ./starting_over
 import ./steps
 
 // Each picture that's wanted, with how well it's matched at its own hour.
@@ -59,7 +60,7 @@ pub view Victory() {
         <Icon name={icons.arrow_right}/>
       </button>
       if play.source is :sent(present) {
-        <button on.click={play.change_picture(present)}>"Change this picture"</button>
+        <button on.click={starting_over.change_picture(present)}>"Change this picture"</button>
       }
     </div>
   </div>
@@ -134,7 +135,7 @@ pub view ShardControls() {
       <button class="small" disabled={not steps.can_undo} on.click={steps.take_back()}>
         <Icon name={icons.undo_2}/>"Undo"
       </button>
-      <button class="small" on.click={play.start_over()}>
+      <button class="small" on.click={starting_over.start_over()}>
         <Icon name={icons.shuffle}/>"Start over"
       </button>
     </div>

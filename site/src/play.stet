@@ -1,13 +1,10 @@
 // The game that's on the sill, and the move that's being made in it.
-import widgets/dialog
-import ./address
 import ./cheer
 import ./clock
 import ./grip { Grip }
 import ./hint
 import ./hours
 import ./rules/game { Game }
-import ./rules/gift { Gift, Reply }
 import ./rules/mirror { Setting }
 import ./rules/source { Source }
 import ./saves
@@ -42,7 +39,8 @@ pub live nearest = @game.puzzle.picture_near(clock.time)
 
 pub fn last_played() -> Source { Source.of_key(saves.last_played) else :level(0) }
 
-fn resume(chosen: Source) -> Game {
+// A puzzle with its mirrors as they were last saved.
+pub fn resume(chosen: Source) -> Game {
   var resumed = chosen.game() catch _ { panic("a gift is checked before it's opened") }
   resumed.restore(saves.settings_of(chosen.key()))
   resumed
@@ -69,7 +67,7 @@ pub fn open(chosen: Source) {
   if chosen is :level(_) | :studio { saves.note_visit(chosen.key()) }
 }
 
-// Sets up the open puzzle as it was last saved.
+// Drops any move, and takes up what's saved of the open puzzle.
 pub fn load() {
   cancel_move()
   change_game(it => it = resume(@source))
@@ -133,67 +131,4 @@ pub fn finish_move() {
 pub fn cancel_move() {
   @held = none
   if @move.take() is some(made) { restore(made.before) }
-}
-
-pub action start_over() {
-  skip if running
-
-  finish_move()
-  if has_own_picture() {
-    agrees = await dialog.confirm(
-      "Scatter your picture?",
-      accept: "Scatter it",
-      decline: "Keep it",
-      is_destructive: true,
-    )
-
-    if not agrees { return }
-  }
-
-  scatter()
-}
-
-pub fn has_own_picture() -> Bool { @source == :studio and not @game.is_at_start() }
-
-// This is one step, which Undo takes back.
-pub fn scatter() {
-  before = @game.settings
-  restore(copy @game.start)
-  clock.set(game.opening_time(@game.puzzle))
-  steps.commit(before)
-}
-
-// Starts the studio over from a picture that was sent.
-pub action change_picture(present: Gift) {
-  skip if running
-
-  reply = present.reply()
-  if would_lose_picture(reply) {
-    agrees = await dialog.confirm(
-      "Replace your Studio picture?",
-      accept: "Replace it",
-      decline: "Keep it",
-      is_destructive: true,
-    )
-
-    if not agrees { return }
-  }
-
-  start_from(reply)
-}
-
-pub fn would_lose_picture(reply: Reply) -> Bool {
-  studio = resume(:studio)
-  is_same = studio.settings == reply.settings and saves.time_of(Source.studio.key()) == reply.time
-  not studio.is_at_start() and not is_same
-}
-
-// This is one step, which Undo takes back.
-pub fn start_from(reply: Reply) {
-  address.go_to(:studio)
-  before = @game.settings
-  restore(reply.settings)
-  @selected = reply.selected
-  clock.set(reply.time)
-  steps.commit(before)
 }

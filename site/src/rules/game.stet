@@ -21,7 +21,7 @@ const turn_step = 97
 // `start` is how the mirrors are set before the first move.
 pub type Game {
   pub readonly puzzle: Puzzle,
-  pub readonly start: List<Setting>,
+  start: List<Setting>,
   pub readonly settings: List<Setting>,
 }
   claim @settings.size == @puzzle.shards.size
@@ -40,6 +40,8 @@ fn scattered(puzzle: Puzzle, index: Int, spread: F64) -> Setting {
   spin = puzzle.solution[index].nudged(spin: turn).spin
   mirror.aim(puzzle.shards[index].pivot, sun.ray(opening_time(puzzle)), spot, spin)
 }
+
+pub fn Game.starting_settings(self) -> List<Setting> { @start }
 
 pub fn Game.is_at_start(self) -> Bool { @settings == @start }
 

@@ -1,4 +1,4 @@
-import ./grip
+import ./layout
 import ./rules/brightness
 import ./rules/levels
 import ./rules/space { vector }
@@ -19,7 +19,7 @@ test "Kite's patch and knob start on the canvas, whatever its shape" (w: u8, h: 
   camera = Camera(200.0 + F64(w) * 12.0, 200.0 + F64(h) * 8.0)
   (kite, time) = (levels.all[0].game(), levels.all[0].drawings[0].time)
   patch = kite.patches(time)[0] else panic("the shard throws nothing")
-  ring = grip.ring_of(kite.mirrors()[0], time) else panic("there's no ring")
+  ring = layout.ring_of(kite.mirrors()[0], time) else panic("there's no ring")
   for (spot, margin) in patch.whole.corners.map(it => (it, 1.0)) + [(ring.knob, 14.0)] {
     pixel = camera.from_wall(spot)
     expect margin < pixel.x < camera.width - margin

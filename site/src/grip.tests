@@ -2,6 +2,7 @@ import ./rules/cutting
 import ./rules/game { aim }
 import ./rules/gift
 import ./rules/levels
+import ./rules/space { heading }
 
 const lens = Camera(1000.0, 800.0)
 

@@ -3,8 +3,9 @@ import browser
 import ./camera { Camera }
 import ./cheer
 import ./clock
-import ./grip { Sight, Tag }
+import ./grip { Sight }
 import ./hint
+import ./layout { Tag }
 import ./notice { Notice }
 import ./paint/scene { Scene }
 import ./paint/wall { Guide }

@@ -4,7 +4,7 @@ import ./helpers/opening { choose, open_level, open_saved, open_touch_screen }
 import ./helpers/player { click_at, dials, drag, place, point_to, ring_at }
 import ./helpers/readouts { camera_of, pixel_color, room, selected }
 import ./helpers/samples { fresh, fresh_studio, knob_color }
-import ../grip { sill_number_of }
+import ../layout { sill_number_of }
 import ../rules/brightness
 import ../rules/game { Game, aim, opening_time }
 import ../rules/mirror { Setting }

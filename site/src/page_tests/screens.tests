@@ -5,7 +5,7 @@ import ./helpers/player { place, ring_at, touch }
 import ./helpers/readouts { camera_of, color_at, is_lit, matches, room }
 import ./helpers/samples { fresh, knob_color }
 import ../camera { Camera }
-import ../grip { knob_radius, number_radius, sill_number_of }
+import ../layout { knob_radius, number_radius, sill_number_of }
 import ../rules/mirror { Setting }
 import ../rules/space { Point, point }
 import ../rules/sun

@@ -5,7 +5,7 @@ import ./helpers/player { click_at, dials, drag, ring_at, touch }
 import ./helpers/readouts { camera_of, has_patch, pixel_color, selected }
 import ./helpers/samples { fresh, fresh_endless, fresh_studio }
 import ./helpers/saved { saved_settings }
-import ../grip { sill_number_of }
+import ../layout { sill_number_of }
 import ../rules/game { Game, aim, opening_time }
 import ../rules/space { Point, point }
 

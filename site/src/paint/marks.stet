@@ -4,7 +4,7 @@ import math { pi }
 import random
 import ./strokes { Pen, discs, fill, outline, stroke }
 import ../camera { Camera }
-import ../grip { Ring, knob_radius, middle_of_number, number_radius }
+import ../layout { Ring, knob_radius, middle_of_number, number_radius }
 import ../rules/polygon { Polygon }
 import ../rules/space { Point, heading, point }
 

@@ -6,7 +6,7 @@ import ./strokes { Pen, on_wall }
 import ./wall { Guide }
 import ./windowsill
 import ../camera { Camera }
-import ../grip { Tag }
+import ../layout { Tag }
 import ../rules/light { Mirror, Patch }
 import ../rules/polygon { Polygon }
 import ../rules/space { point }
@@ -53,12 +53,17 @@ pub fn paint(canvas: HTMLCanvasElement, camera: Camera, scene: Scene) {
 
 fn draw_marks(pen: Pen, camera: Camera, scene: Scene) {
   for i, glass in scene.mirrors {
-    marks.draw_number(pen, grip.sill_number_of(camera, glass), i + 1, scene.are_home[i])
+    marks.draw_number(pen, layout.sill_number_of(camera, glass), i + 1, scene.are_home[i])
   }
 
   if scene.hint is some(place) { marks.draw_hint(pen, camera, place) }
   if scene.shower < 1.0 { marks.draw_shower(pen, camera, scene.shower) }
-  ring = if scene.has_ring { grip.ring_of(scene.mirrors[scene.selected], scene.time) } else { none }
+  ring = if scene.has_ring {
+    layout.ring_of(scene.mirrors[scene.selected], scene.time)
+  } else {
+    none
+  }
+
   if scene.patches[scene.selected] is some(patch) {
     if scene.glint < 1.0 { marks.draw_glint(pen, camera, patch.whole, scene.glint) }
     if ring is some(it) { marks.draw_selection(pen, camera, patch.whole, it) }

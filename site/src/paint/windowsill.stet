@@ -1,9 +1,9 @@
 // The sunlit sill, the shards that stand on it, and their beams. These are drawn in pixels.
 import browser
 import math
-import ./strokes { Pen, block, discs, fill, line, outline, rgb, stroke }
+import ./strokes { Pen, block, fill, line, outline, rgb, stroke }
 import ../camera { Camera }
-import ../grip { foot_of, glass_of }
+import ../layout { foot_of, glass_of }
 import ../rules/light { Mirror, Patch }
 import ../rules/polygon { Polygon }
 import ../rules/sill

@@ -2,6 +2,7 @@
 import test_tabs { BrowserTab, css }
 import ./readouts { camera_of, readings, room }
 import ../../grip
+import ../../layout
 import ../../rules/game { Game, aim }
 import ../../rules/light { Mirror }
 import ../../rules/mirror { Setting }
@@ -32,8 +33,8 @@ pub fn touch(tab: BrowserTab, path: [Point]) {
   tab.finger_up()
 }
 
-pub fn ring_at(game: Game, shard: Int, setting: Setting, time: Time) -> grip.Ring {
-  grip.ring_of(Mirror(game.puzzle.shards[shard], setting), time)
+pub fn ring_at(game: Game, shard: Int, setting: Setting, time: Time) -> layout.Ring {
+  layout.ring_of(Mirror(game.puzzle.shards[shard], setting), time)
     else panic("the shard throws nothing")
 }
 

@@ -1,8 +1,7 @@
 // What a pointer takes hold of, and how moving it then turns a shard.
 import ./camera { Camera }
-import ./layout {
-  Tag, glass_of, knob_radius, middle_of_number, number_radius, ring_of, sill_number_of,
-}
+import ./layout { glass_of, knob_radius, number_radius, ring_of }
+import ./overlay { Overlay }
 import ./rules/game { Game }
 import ./rules/mirror { Face, Setting }
 import ./rules/space { Point, degrees_of, point, vector }
@@ -15,35 +14,49 @@ pub data Grip { shard: Int, hold: Hold }
 // The game as the player sees it just now.
 pub data Sight { game: Game, time: Time, camera: Camera }
 
-// `ringed` is the shard whose ring shows, and `tags` are the patches' numbers, with the top one
-// last. `reach` is how many pixels a press may miss a handle by.
-pub fn Sight.grip_at(self, pixel: Point, ringed: Int?, tags: [Tag], reach: F64) -> Grip? {
-  ring = if ringed is some(shard) { ring_of(@game.mirrors()[shard], @time) } else { none }
-  is_on_knob = ring is some(it) and @is_within(pixel, it.knob, knob_radius)
-  if is_on_knob { return @spin_grip(try ringed, pixel) }
-  if @number_at(pixel, tags) is some(shard) { return @aim_grip(shard, pixel) }
-  if @sill_number_at(pixel) is some(shard) { return @sill_grip(shard, pixel) }
-  if ring is some(it) and @is_within(pixel, it.knob, reach) { return @spin_grip(try ringed, pixel) }
-  if @patch_at(pixel) is some(shard) { return @aim_grip(shard, pixel) }
-  if @shard_at(pixel, reach) is some(shard) { return @sill_grip(shard, pixel) }
-  is_on_rim = (try ring).outline.corners.any(spot => @is_within(pixel, spot, reach * 0.7))
-  if is_on_rim { @spin_grip(try ringed, pixel) } else { none }
+// What a press is meant for. Each holds the shard's number.
+type Target = knob(Int) | patch(Int) | glass(Int)
+
+// A disc that's pressed just where it's drawn comes before anything that's only near, or under it.
+// `reach` is how many pixels a press may otherwise miss by.
+pub fn Sight.grip_at(self, pixel: Point, overlay: Overlay, reach: F64) -> Grip? {
+  match try (@disc_at(pixel, overlay) else @target_near(pixel, overlay, reach)) {
+    :knob(shard) => @spin_grip(shard, pixel)
+    :patch(shard) => @aim_grip(shard, pixel)
+    :glass(shard) => @sill_grip(shard, pixel)
+  }
+}
+
+fn Sight.disc_at(self, pixel: Point, overlay: Overlay) -> Target? {
+  for layer in reverse overlay.stack(@camera, @game.mirrors()) {
+    (target, middle, radius) = match layer {
+      :sill_number(shard, at) => (Target.glass(shard), at, number_radius)
+      :outlines => continue
+      :patch_number(shard, at) => (Target.patch(shard), at, number_radius)
+      :knob(shard, at) => (Target.knob(shard), at, knob_radius)
+    }
+
+    if (middle - pixel).length() <= radius { return target }
+  }
+
+  none
+}
+
+// The knob often lies on a patch, so a press just beside it has to come first, or a finger would
+// aim when it meant to spin. The rest of the ring spins too, but only where there's nothing else.
+fn Sight.target_near(self, pixel: Point, overlay: Overlay, reach: F64) -> Target? {
+  if overlay.ring is some(ring) and @is_within(pixel, ring.knob, reach) {
+    return :knob(overlay.selected)
+  }
+
+  if @patch_at(pixel) is some(shard) { return :patch(shard) }
+  if @shard_at(pixel, reach) is some(shard) { return :glass(shard) }
+  is_on_rim = (try overlay.ring).outline.corners.any(spot => @is_within(pixel, spot, reach * 0.7))
+  if is_on_rim { :knob(overlay.selected) } else { none }
 }
 
 fn Sight.is_within(self, pixel: Point, spot: Point, reach: F64) -> Bool {
   (@camera.from_wall(spot) - pixel).length() <= reach
-}
-
-fn is_on_number(pixel: Point, near: Point) -> Bool {
-  (middle_of_number(near) - pixel).length() <= number_radius
-}
-
-fn Sight.number_at(self, pixel: Point, tags: [Tag]) -> Int? {
-  tags.last_where(tag => is_on_number(pixel, @camera.from_wall(tag.spot)))?.shard
-}
-
-fn Sight.sill_number_at(self, pixel: Point) -> Int? {
-  @game.mirrors().find_last_where(glass => is_on_number(pixel, sill_number_of(@camera, glass)))
 }
 
 // Where patches overlap it's the smallest, which couldn't be picked up otherwise.

@@ -1,3 +1,5 @@
+import ./layout { middle_of_number, sill_number_of }
+import ./overlay { Tag }
 import ./rules/cutting
 import ./rules/game { aim }
 import ./rules/gift
@@ -14,8 +16,13 @@ fn solved_candle() -> Game {
 
 fn sight_of(game: Game, time: Time = sun.at(13, 0)) -> Sight { Sight { game, time, camera: lens } }
 
+fn with_ring(game: Game, shard: Int, time: Time = sun.at(13, 0), tags: [Tag] = []) -> Overlay {
+  Overlay { selected: shard, ring: ring_of(game.mirrors()[shard], time), tags }
+}
+
 fn grip_at(game: Game, pixel: Point, time: Time = sun.at(13, 0)) -> Grip {
-  sight_of(game, time: time).grip_at(pixel, 0, [], 2.0) else panic("nothing was gripped")
+  sight_of(game, time: time).grip_at(pixel, with_ring(game, 0, time: time), 2.0)
+    else panic("nothing was gripped")
 }
 
 test "a small patch can be picked out of the large one that it lies on" {
@@ -24,7 +31,8 @@ test "a small patch can be picked out of the large one that it lies on" {
   outer = grip_at(candle, lens.from_wall(point(-1.0, 19.0))).shard
   expect (candle.home_of(inner, sun.morning)?.patch.whole.area() else 0.0).is_near(49.0, 1e-6)
   expect inner != outer
-  expect sight_of(candle).grip_at(lens.from_wall(point(-45.0, 28.0)), 0, [], 2.0) is none
+  expect sight_of(candle).grip_at(lens.from_wall(point(-45.0, 28.0)), with_ring(candle, 0), 2.0)
+    is none
 }
 
 test "a patch moves as far as the pointer does, whether it's held on the wall or the sill" {
@@ -66,8 +74,9 @@ test "a number is taken all over its disc, from under another only where it show
     spot: lens.to_wall(pixel),
   })
 
+  overlay = Overlay { selected: 0, tags }
   taken = [-9.5, -8.5, 0.5, 1.5, 18.5, 19.5].map(
-    x => sight.grip_at(middle + point(x, 0.0), none, tags, 24.0)?.shard else -1
+    x => sight.grip_at(middle + point(x, 0.0), overlay, 24.0)?.shard else -1
   )
   expect taken == [-1, 3, 3, 1, 1, -1]
 }
@@ -78,7 +87,8 @@ test "the knob comes before a number only as far as it's drawn, and is still rea
   knob = lens.from_wall(ring.knob)
   tags = [Tag { shard: 2, spot: lens.to_wall(knob + point(12.0, 0.0)) }]
   (x, is_knob) = each((5.0, true), (13.0, true), (14.0, false), (20.0, false), (23.0, true))
-  grip = sight_of(candle).grip_at(knob + point(x, 0.0), 0, tags, 24.0) else panic("no grip")
+  overlay = with_ring(candle, 0, tags: tags)
+  grip = sight_of(candle).grip_at(knob + point(x, 0.0), overlay, 24.0) else panic("no grip")
   expect grip.shard == if is_knob { 0 } else { 2 }
   expect (grip.hold is :spinning(_)) == is_knob
 }
@@ -116,12 +126,12 @@ test "a press on a number or the knob takes the one that's drawn on top" (
 
   sight = Sight { game, time: sun.noon, camera: view }
   tags = [Tag { shard: tagged, spot: view.to_wall(on_wall) }]
+  overlay = with_ring(game, ringed, time: sun.noon, tags: tags)
   for disc in drawn {
     for i in 0..12 {
       pixel = disc.middle + heading(F64(i) * 30.0) * (disc.radius * [0.3, 0.99][i % 2])
       top = drawn.last_where(it => (it.middle - pixel).length() <= it.radius) else panic("no disc")
-      grip =
-        sight.grip_at(pixel, ringed, tags, [16.0, 24.0][i / 6]) else panic("nothing was gripped")
+      grip = sight.grip_at(pixel, overlay, [16.0, 24.0][i / 6]) else panic("nothing was gripped")
       expect grip.shard == top.shard and (grip.hold is :spinning(_)) == top.spins
     }
   }

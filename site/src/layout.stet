@@ -29,9 +29,6 @@ pub fn ring_of(glass: Mirror, time: Time) -> Ring? {
   }
 }
 
-// A shard's number, at a spot on the wall.
-pub data Tag { shard: Int, spot: Point }
-
 // A number is put on a whole pixel, so that it looks the same wherever it is.
 pub fn middle_of_number(near: Point) -> Point { point(near.x.round(), near.y.round()) }
 

@@ -29,9 +29,6 @@ pub live matches = @game.matches()
 pub live is_in_move = @move is not none
 pub live is_won = not @is_in_move and game.is_won(@matches)
 pub live setting = @game.settings[@selected]
-
-// A shard that's in place has no ring, which would only clutter the picture.
-pub live has_ring = not @game.is_home(@selected)
 pub live patches = @game.patches(clock.time)
 
 // The number of the picture whose hour the clock is nearest to.

@@ -5,12 +5,11 @@ import ./cheer
 import ./clock
 import ./grip { Sight }
 import ./hint
-import ./layout { Tag }
 import ./notice { Notice }
+import ./overlay { Overlay }
 import ./paint/scene { Scene }
 import ./paint/wall { Guide }
 import ./play
-import ./rules/brightness
 import ./rules/light
 import ./rules/space { Point, point }
 
@@ -29,14 +28,16 @@ var wheel_degrees = 0.0
 pub live guides =
   play.puzzle.pictures.map(picture => Guide(light.thrown(play.puzzle.parts_of(picture))))
 
+live overlay =
+  Overlay(play.game, clock.time, play.patches, play.selected, play.is_won, clock.is_moving)
+
 live room = Scene {
   time: clock.time,
   mirrors: play.game.mirrors(),
   patches: play.patches,
   selected: play.selected,
-  has_ring: play.has_ring and not clock.is_moving,
   are_home: play.are_home,
-  tags: tags(),
+  overlay: @overlay,
   hint: hint.outline,
   glint: cheer.glint,
   shower: cheer.shower,
@@ -51,28 +52,6 @@ live room = Scene {
   warmth: F64(play.nearest.map(i => play.matches[i]) else 60) / 100.0 * @closeness,
 }
 
-// A patch that's part of the picture has no number, and nor has one that's behind the desk. The
-// smallest comes last, so that in a pile the number on top is that of the patch that a press takes.
-fn tags() -> List<Tag> {
-  if clock.is_moving or play.is_won { return [] }
-  var found = List<(Tag, F64)>()
-  for shard, thrown in play.patches {
-    patch = thrown else continue
-    spot = patch.whole.center()
-    is_in_picture = if play.source == :studio {
-      not patch.is_blocked() and brightness.frame().contains(spot)
-    } else {
-      play.are_home[shard]
-    }
-
-    if not is_in_picture and spot.y >= camera.desk_level {
-      found.push((Tag { shard, spot }, patch.whole.area()))
-    }
-  }
-
-  found.sorted_by(it => -it.1).map(it => it.0)
-}
-
 // This is 1 at a picture's hour, and falls to 0 in the 40 minutes on either side.
 live closeness = match play.nearest {
   some(i) => max(0.0, 1.0 - F64((play.puzzle.pictures[i].time - clock.time).abs()) / 2400.0)
@@ -81,16 +60,15 @@ live closeness = match play.nearest {
 
 pub fn sight() -> Sight { Sight { game: play.game, time: clock.time, camera: @lens } }
 
-fn grip_under(event: PointerEvent, shown: Scene) -> grip.Grip? {
-  ringed: Int? = if shown.has_ring { shown.selected } else { none }
+fn grip_under(event: PointerEvent, shown: Overlay) -> grip.Grip? {
   reach = if event.touch { 24.0 } else { 16.0 }
-  sight().grip_at(point(event.x, event.y), ringed, shown.tags, reach)
+  sight().grip_at(point(event.x, event.y), shown, reach)
 }
 
 // A second finger is ignored while the first holds something.
 fn pick_up(event: PointerEvent) {
   if event.button != 0 or play.held is not none { return }
-  shown = @room
+  shown = @overlay
   seen = grip_under(event, shown) else return
 
   // A clock that's being wound jumps to its hour, so the grip is measured again there. If that
@@ -105,7 +83,7 @@ fn pick_up(event: PointerEvent) {
 fn is_holding(event: PointerEvent) -> Bool { play.held is not none and @press?.pointer == event.id }
 
 fn drag(event: PointerEvent) {
-  if play.held is none { @is_over_handle = grip_under(event, @room) is not none }
+  if play.held is none { @is_over_handle = grip_under(event, @overlay) is not none }
   if is_holding(event) and edit @press is some(press) and play.held is some(held) {
     pixel = point(event.x, event.y)
     if (pixel - press.start).length() >= least_drag { press.has_moved = true }

@@ -4,7 +4,7 @@ import math { pi }
 import random
 import ./strokes { Pen, discs, fill, outline, stroke }
 import ../camera { Camera }
-import ../layout { Ring, knob_radius, middle_of_number, number_radius }
+import ../layout { Ring, knob_radius, number_radius }
 import ../rules/polygon { Polygon }
 import ../rules/space { Point, heading, point }
 
@@ -23,8 +23,7 @@ pub fn draw_selection(pen: Pen, camera: Camera, patch: Polygon, ring: Ring) {
   stroke(pen, "rgb(255 243 196 / 0.7)", 1.5)
 }
 
-pub fn draw_knob(pen: Pen, camera: Camera, ring: Ring) {
-  knob = camera.from_wall(ring.knob)
+pub fn draw_knob(pen: Pen, knob: Point) {
   discs(pen, [knob], knob_radius, "rgb(30 20 20 / 0.5)")
   discs(pen, [knob], 12.0, cream)
 
@@ -45,8 +44,7 @@ pub fn draw_hint(pen: Pen, camera: Camera, place: Polygon) {
   stroke(pen, "rgb(110 230 255)", 3.0)
 }
 
-pub fn draw_number(pen: Pen, near: Point, number: Int, is_home: Bool) {
-  at = middle_of_number(near)
+pub fn draw_number(pen: Pen, at: Point, number: Int, is_home: Bool) {
   discs(pen, [at], number_radius, ink)
   if is_home { discs(pen, [at], 8.0, "#ffd470") }
   pen.font = "600 11px system-ui, sans-serif"

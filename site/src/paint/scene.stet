@@ -6,7 +6,7 @@ import ./strokes { Pen, on_wall }
 import ./wall { Guide }
 import ./windowsill
 import ../camera { Camera }
-import ../layout { Tag }
+import ../overlay { Overlay }
 import ../rules/light { Mirror, Patch }
 import ../rules/polygon { Polygon }
 import ../rules/space { point }
@@ -18,9 +18,8 @@ pub data Scene {
   mirrors: List<Mirror>,
   patches: List<Patch?>,
   selected: Int,
-  has_ring: Bool,
   are_home: List<Bool>,
-  tags: List<Tag>,
+  overlay: Overlay,
   hint: Polygon?,
   glint: F64,
   shower: F64,
@@ -48,33 +47,26 @@ pub fn paint(canvas: HTMLCanvasElement, camera: Camera, scene: Scene) {
   })
 
   draw_shards(pen, camera, scene)
-  draw_marks(pen, camera, scene)
+  draw_overlay(pen, camera, scene)
 }
 
-fn draw_marks(pen: Pen, camera: Camera, scene: Scene) {
-  for i, glass in scene.mirrors {
-    marks.draw_number(pen, layout.sill_number_of(camera, glass), i + 1, scene.are_home[i])
+fn draw_overlay(pen: Pen, camera: Camera, scene: Scene) {
+  for layer in scene.overlay.stack(camera, scene.mirrors) {
+    match layer {
+      :sill_number(shard, at) => marks.draw_number(pen, at, shard + 1, scene.are_home[shard])
+      :outlines => draw_outlines(pen, camera, scene)
+      :patch_number(shard, at) => marks.draw_number(pen, at, shard + 1, false)
+      :knob(_, at) => marks.draw_knob(pen, at)
+    }
   }
+}
 
+fn draw_outlines(pen: Pen, camera: Camera, scene: Scene) {
   if scene.hint is some(place) { marks.draw_hint(pen, camera, place) }
   if scene.shower < 1.0 { marks.draw_shower(pen, camera, scene.shower) }
-  ring = if scene.has_ring {
-    layout.ring_of(scene.mirrors[scene.selected], scene.time)
-  } else {
-    none
-  }
-
-  if scene.patches[scene.selected] is some(patch) {
-    if scene.glint < 1.0 { marks.draw_glint(pen, camera, patch.whole, scene.glint) }
-    if ring is some(it) { marks.draw_selection(pen, camera, patch.whole, it) }
-  }
-
-  // No line crosses a number, and no number hides the knob.
-  for tag in scene.tags {
-    marks.draw_number(pen, camera.from_wall(tag.spot), tag.shard + 1, false)
-  }
-
-  if ring is some(it) { marks.draw_knob(pen, camera, it) }
+  patch = scene.patches[scene.selected] else return
+  if scene.glint < 1.0 { marks.draw_glint(pen, camera, patch.whole, scene.glint) }
+  if scene.overlay.ring is some(ring) { marks.draw_selection(pen, camera, patch.whole, ring) }
 }
 
 fn draw_beams(pen: Pen, camera: Camera, scene: Scene) {

@@ -14,12 +14,13 @@ import ./slider
 import ./stage { Stage }
 import ./starting_over
 
-// Only the player moves a mirror, and never the clock. These four calls are all that can set one,
-// and the clock's own controls aren't among the ways to them, except to end a move that's under
-// way.
+// Only the player moves a mirror, and never the clock. Four calls can set one, and each has a claim
+// here. The clock's controls aren't among the ways to them, except to end a move that's under way.
+claim never uses Game.new except [play.resume]
 claim never uses Game.set except [stage.drag, stage.spin_by_wheel, keys.press, panel.ShardControls]
 claim never uses Game.settle except [play.finish_move]
 
+// The keys and the shard's controls are here for Undo, and the controls for "Start over" too.
 claim never uses Game.restore except [
   play.resume,
   play.cancel_move,
@@ -28,26 +29,28 @@ claim never uses Game.restore except [
   panel.ShardControls,
 ]
 
-claim never uses Game.new except [play.resume]
-
 // A picture of the player's own is scattered only once they've agreed.
 claim before starting_over.scatter() {
   dialog.confirm returned true or starting_over.has_own_picture returned false
 }
 
+// Nothing else can put the mirrors back at their start, and only the shard's controls lead there.
 claim never uses Game.starting_settings except [starting_over.scatter]
 claim never uses starting_over.scatter except [panel.ShardControls]
 
-// Nor is it replaced by a sent picture until they have, and only the button after a win does that.
+// Nor is their picture replaced by a sent one until they've agreed.
 claim before starting_over.start_from(reply) {
   dialog.confirm returned true or starting_over.would_lose_picture(reply) returned false
 }
 
+// Only the button after a win leads there.
 claim never uses starting_over.start_from except [panel.Victory]
 
 // A picture's hour is saved before its link is copied, and so whether or not the browser allows
-// that. The only other link is an endless puzzle's, which has no hour.
+// that.
 claim before sharing.copy_studio_link(_) { hours.keep_hour returned _ }
+
+// The only other link is an endless puzzle's, which has no hour.
 claim never uses Clipboard.write except [sharing.copy_studio_link, sharing.copy_endless_link]
 
 view Page() {

@@ -3,7 +3,7 @@ import test_tabs { BrowserTab, css, wait }
 import ./helpers/opening { open_level, open_page }
 import ./helpers/player { place, point_to }
 import ./helpers/readouts { camera_of, has_patch, matches, readings, room, time_shown }
-import ./helpers/samples { fresh, kite_start }
+import ./helpers/samples { fresh, kite_start, victory }
 import ../rules/mirror { Setting }
 import ../rules/space { point }
 
@@ -46,6 +46,25 @@ test "the keys alone can win a level, and can then move the shard out again" {
   tab.press("down")
   wait(500ms)
   expect matches(tab) == ["100%"]
+}
+
+// A pause ends a move, so a slow player's patch would settle early if it came near enough.
+test "README.md's example wins Kite, whether its keys are pressed quickly or slowly" {
+  set_time_limit(120s)
+  (tab, pause) = (open_page(), each(0ms, 500ms))
+  tab.set_frame_rate(4)
+  expect matches(tab) == ["0%"] and readings(tab)[2] == "303°"
+  for (key, times) in [("q", 17), ("down", 1), ("right", 26)] {
+    for _ in 0..times {
+      tab.press(key)
+      wait(pause)
+    }
+
+    if key == "q" { expect readings(tab)[2] == "252°" }
+  }
+
+  wait(500ms)
+  expect matches(tab) == ["100%"] and tab.is_visible(victory) and tab.is_visible("Next level")
 }
 
 test "the arrow keys move a slider that has the focus, and not the patch" {
